@@ -16,6 +16,8 @@ data Factor { row: Size, pivot: F64, others: List<Entry> }
 // The matrix is the product of its factors.
 pub type Basis { factors: List<Factor> = [] }
 
+pub fn Basis.identity() -> Basis { Basis {} }
+
 // Factors the matrix whose columns are `columns[j]` for each j in `chosen`, which have to be
 // independent. It reorders `chosen`, so that each column stands at the row of its pivot.
 pub fn Basis.factor(columns: [List<Entry>], edit chosen: List<Size>) -> Basis {

@@ -1,0 +1,301 @@
+// A linear program, solved by the dual simplex method. Each variable has a range, and a gain that
+// falls in steps across it, so a whole demand curve is one variable and one pivot can cross many of
+// its steps. Since every range is finite, any basis is a valid start, and a program that has been
+// changed carries on from its last solution.
+import random
+import ./basis { Basis, Entry, entries_of }
+
+// How far a variable may be outside its range, and the smallest entry that's used as a pivot.
+const tolerance = 1e-7
+
+// These two are shares of the largest gain: the weight of one unit of preference, and the
+// difference below which two gains count as equal.
+const preference_share = 1e-9
+const tie_share = 1e-13
+
+const pivots_between_refreshes = 100
+
+// Up to `end`, each unit earns `gain`.
+pub data Piece { end: F64, gain: F64 }
+
+// A variable's range, from `start` to its last piece's end. The gains have to fall. Piece i lies
+// between corners i and i + 1.
+pub data Curve { start: F64, pieces: List<Piece> } where pieces.size > 0
+
+pub fn Curve.between(low: F64, high: F64, gain: F64 = 0.0) -> Curve {
+  Curve { start: low, pieces: [Piece { end: high, gain }] }
+}
+
+fn Curve.corner(self, at: Int) -> F64 {
+  if at == 0 { @start } else { @pieces[at - 1].end }
+}
+
+type Variable {
+  curve: Curve,
+  preference: F64,
+  nudge: F64 = 0.0,  // Added to every gain, to break ties.
+  is_basic: Bool,
+  at: Int = 0,  // The piece that a basic variable belongs in, or the corner where another rests.
+  value: F64 = 0.0,
+  price: F64 = 0.0,   // What one more unit would cost the rest of the program.
+  weight: F64 = 1.0,  // The squared length of its row of the basis's inverse, roughly.
+}
+
+fn Variable.gain(self, piece: Int) -> F64 { @curve.pieces[piece].gain + @nudge }
+
+// How far a basic variable is above its piece, or below it if that's negative.
+fn Variable.excess(self) -> F64 {
+  @value - min(max(@value, @curve.corner(@at)), @curve.corner(@at + 1))
+}
+
+// Moves a variable that isn't basic to the corner that earns most at its price.
+fn Variable.settle(edit self, tie: F64) {
+  while @at < @curve.pieces.size and @gain(@at) > @price + tie { @at += 1 }
+  while @at > 0 and @gain(@at - 1) < @price - tie { @at -= 1 }
+  @value = @curve.corner(@at)
+}
+
+// Each row says that its entries, times their variables, add up to zero.
+pub type Program {
+  variables: List<Variable> = [],
+  columns: List<List<Entry>> = [],
+  rows: List<List<Entry>> = [],
+  basics: List<Size> = [],  // The basic variable of each row.
+  basis: Basis = Basis.identity(),
+}
+
+pub fn Program.new() -> Program { Program {} }
+
+// Adds a variable and returns its number. Its `preference` is a second gain, which only breaks
+// ties.
+pub fn Program.add(edit self, take curve: Curve, preference: F64 = 0.0) -> Size {
+  @variables.push(Variable { curve, preference, is_basic: false })
+  @columns.push([])
+  @variables.size - 1
+}
+
+// Adds a variable that equals a weighted sum of earlier ones. Its range is the constraint.
+pub fn Program.add_sum(edit self, take terms: List<Entry>, take curve: Curve) -> Size {
+  sum = @add(curve)
+  @variables[sum].is_basic = true
+  @basics.push(sum)
+  terms.push(Entry { index: sum, value: -1.0 })
+  for term in terms {
+    @columns[term.index].push(Entry { index: @rows.size, value: term.value })
+  }
+
+  @rows.push(terms)
+  sum
+}
+
+pub fn Program.curve(self, variable: Size) -> Curve { @variables[variable].curve }
+
+pub fn Program.reshape(edit self, variable: Size, take curve: Curve) {
+  edit changed = @variables[variable]
+  changed.at = min(changed.at, curve.pieces.size - Int(changed.is_basic))
+  changed.curve = curve
+}
+
+pub fn Program.value(self, variable: Size) -> F64 { @variables[variable].value }
+
+// For a variable with no gain of its own, what the program would gain from each unit that it rose.
+pub fn Program.shadow_price(self, variable: Size) -> F64 { -@variables[variable].price }
+
+// Finds the values that gain most, or returns false if no values fit the ranges. Preferences and a
+// little noise break ties, which keeps the method from going in circles.
+pub fn Program.maximize(edit self) -> Bool {
+  unit = @largest_gain() * preference_share
+  var rng = random.new(1)
+  for edit variable in @variables {
+    variable.nudge = unit * (variable.preference + 0.1 * rng.float())
+  }
+
+  @solve()
+}
+
+// After `maximize`, takes the tie-breaks out of the shadow prices.
+pub fn Program.drop_preferences(edit self) {
+  for edit variable in @variables { variable.nudge = 0.0 }
+  if not @solve() {
+    panic("the ranges haven't changed, so the last solution still fits")
+  }
+}
+
+fn Program.largest_gain(self) -> F64 {
+  var largest = 1.0
+  for variable in @variables { largest = max(largest, variable.curve.pieces[0].gain.abs()) }
+  largest
+}
+
+// Either answer is only given straight after a refresh, so rounding error can't build up in it.
+fn Program.solve(edit self) -> Bool {
+  tie = @largest_gain() * tie_share
+  loop {
+    @refresh(tie)
+    for pivots in 0..pivots_between_refreshes {
+      row = @worst_row()
+      if row is some(worst) and @repair(worst) { continue }
+      if pivots == 0 { return row is none }
+      break
+    }
+  }
+}
+
+// Factors the basis again, and works out every price and value from it.
+fn Program.refresh(edit self, tie: F64) {
+  @basis = Basis.factor(@columns, edit @basics)
+
+  var duals = @basics.map(basic => @variables[basic].gain(@variables[basic].at))
+  @basis.solve_transposed(edit duals)
+
+  var values = List.filled(@rows.size, 0.0)
+  for number, edit variable in @variables {
+    variable.price = @columns[number].sum(entry => entry.value * duals[entry.index])
+    if variable.is_basic { continue }
+
+    variable.settle(tie)
+    for entry in @columns[number] { values[entry.index] -= entry.value * variable.value }
+  }
+
+  @basis.solve(edit values)
+  for row, basic in @basics { @variables[basic].value = values[row] }
+}
+
+// The row whose basic variable is furthest out of its piece, by the steepest-edge measure.
+fn Program.worst_row(self) -> Size? {
+  var worst: Size? = none, worst_score = 0.0
+  for row, basic in @basics {
+    variable = @variables[basic]
+    excess = variable.excess()
+    if excess.abs() > tolerance and excess * excess > worst_score * variable.weight {
+      (worst, worst_score) = (row, excess * excess / variable.weight)
+    }
+  }
+
+  worst
+}
+
+// When prices have moved by `distance`, a variable is ready to cross `piece`. Its price falls by
+// `rate` for each unit of that distance.
+data Crossing { distance: F64, variable: Size, piece: Int, rate: F64 }
+
+fn is_sooner(a: Crossing, b: Crossing) -> Bool { a.distance < b.distance }
+
+// The next piece that a variable at `corner` would cross: upward if its price is falling.
+fn Program.crossing(self, number: Size, corner: Int, rate: F64) -> Crossing? {
+  variable = @variables[number]
+  piece = if rate > 0.0 { corner } else { corner - 1 }
+  if rate.abs() < tolerance or piece < 0 or piece >= variable.curve.pieces.size { return none }
+
+  distance = max((variable.price - variable.gain(piece)) / rate, 0.0)
+  Crossing { distance, variable: number, piece, rate }
+}
+
+fn Crossing.far_corner(self) -> Int { @piece + Int(@rate > 0.0) }
+
+// Moves prices until enough other variables have given way to bring this row's variable into range.
+// Returns false if all of them together aren't enough, and then only a refresh may follow.
+fn Program.repair(edit self, row: Size) -> Bool {
+  leaving = @basics[row]
+  excess = @variables[leaving].excess()
+  var inverse_row = List.filled(@rows.size, 0.0)
+  inverse_row[row] = excess.sign()
+  @basis.solve_transposed(edit inverse_row)
+  rates = @rates(inverse_row)
+
+  var corners = Map<Size, Int>()
+  corners[leaving] = @variables[leaving].at + Int(excess > 0.0)
+  stop = @find_stop(rates, excess.abs(), edit corners) else return false
+
+  for rate in rates { @variables[rate.index].price -= stop.distance * rate.value }
+  @move_to_corners(corners)
+  if stop.variable != leaving { @exchange(row, stop.variable, corners[leaving], inverse_row) }
+  @variables[stop.variable].at = stop.piece
+  true
+}
+
+// How fast each variable's price falls, as the rows' prices fall along `direction`.
+fn Program.rates(self, direction: [F64]) -> List<Entry> {
+  var rates = List.filled(@variables.size, 0.0)
+  for row in entries_of(direction) {
+    for entry in @rows[row.index] { rates[entry.index] += row.value * entry.value }
+  }
+
+  entries_of(rates)
+}
+
+// Crosses pieces in the order that they become worth crossing, noting each new corner, and returns
+// the one that would make up the last of the shortfall.
+fn Program.find_stop(
+  self,
+  rates: [Entry],
+  shortfall: F64,
+  edit corners: Map<Size, Int>,
+) -> Crossing? {
+  first_crossings = rates.filter_map(rate => {
+    @crossing(rate.index, corners.get(rate.index) else @variables[rate.index].at, rate.value)
+  })
+
+  var queue = Heap.of(first_crossings, is_sooner), remaining = shortfall
+  while queue.pop(is_sooner) is some(crossing) {
+    curve = @variables[crossing.variable].curve
+    width = curve.corner(crossing.piece + 1) - curve.corner(crossing.piece)
+    remaining -= crossing.rate.abs() * width
+    if remaining <= tolerance { return crossing }
+
+    corners[crossing.variable] = crossing.far_corner()
+    if @crossing(crossing.variable, crossing.far_corner(), crossing.rate) is some(next) {
+      queue.push(next, is_sooner)
+    }
+  }
+
+  none
+}
+
+// Moves the variables that aren't basic to their new corners, and the basic ones to match.
+fn Program.move_to_corners(edit self, corners: Map<Size, Int>) {
+  var change = List.filled(@rows.size, 0.0)
+  for number, corner in corners {
+    edit variable = @variables[number]
+    if variable.is_basic { continue }
+
+    distance = variable.curve.corner(corner) - variable.value
+    (variable.at, variable.value) = (corner, variable.curve.corner(corner))
+    for entry in @columns[number] { change[entry.index] += entry.value * distance }
+  }
+
+  @basis.solve(edit change)
+  for entry in entries_of(change) { @variables[@basics[entry.index]].value -= entry.value }
+}
+
+// Makes `entering` the row's basic variable, and leaves the old one at `corner`.
+fn Program.exchange(edit self, row: Size, entering: Size, corner: Int, inverse_row: [F64]) {
+  var column = List.filled(@rows.size, 0.0), overlaps = copy inverse_row
+  for entry in @columns[entering] { column[entry.index] = entry.value }
+  @basis.solve(edit column)
+  @basis.solve(edit overlaps)
+
+  leaving = @basics[row]
+  pivot = column[row]
+  distance = (@variables[leaving].value - @variables[leaving].curve.corner(corner)) / pivot
+
+  // `inverse_row` may have been negated. Its overlap with itself is positive, which shows whether.
+  weight = overlaps[row].abs()
+  sign = overlaps[row].sign()
+  entries = entries_of(column)
+  for entry in entries {
+    edit variable = @variables[@basics[entry.index]]
+    variable.value -= distance * entry.value
+    ratio = entry.value / pivot
+    grown = variable.weight + ratio * (ratio * weight - 2.0 * sign * overlaps[entry.index])
+    variable.weight = max(grown, 1e-2)
+  }
+
+  (@variables[leaving].is_basic, @variables[leaving].at) = (false, corner)
+  edit entered = @variables[entering]
+  entered.is_basic = true
+  entered.value += distance
+  entered.weight = weight / (pivot * pivot)
+  @basics[row] = entering
+  @basis.replace_column(row, entries)
+}
