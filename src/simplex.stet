@@ -107,7 +107,7 @@ pub fn Program.maximize(edit self) -> Bool {
   unit = @largest_gain() * preference_share
   var rng = random.new(1)
   for edit variable in @variables {
-    variable.nudge = unit * (variable.preference + 0.1 * rng.float())
+    variable.nudge = unit * (variable.preference + 0.01 * rng.float())
   }
 
   @solve()

@@ -1,0 +1,55 @@
+import random
+import ./demand { Rooms }
+import ./hotel { RoomGrid }
+import ./inventory
+import ./samples { can_honor, hotel_with, random_hotel, random_stay, stay }
+
+fn rooms_given(take rooms: RoomGrid, take bookings: List<Booking>) -> RoomGrid {
+  place(Hotel { ..hotel_with(rooms), bookings }).map(hold => hold.by_type)
+}
+
+fn booked(stay_booked: Stay, rooms: Rooms = 1) -> Booking { Booking { stay: stay_booked, rooms } }
+
+test "bookings that fit keep their room type" {
+  expect rooms_given([[2, 5], [2, 5]], [booked(stay(0, 2), 2), booked(stay(1, 1, 1))])
+    == [[2, 0], [0, 1]]
+}
+
+test "where a type is oversold, the shorter stay is upgraded, by as little as will do" {
+  expect rooms_given(List.filled(3, [1, 1, 1]), [booked(stay(0, 3)), booked(stay(1, 1))])
+    == [[1, 0, 0], [0, 1, 0]]
+}
+
+test "a free room of a lower type is no help" {
+  expect rooms_given(
+    [[9, 1], [9, 1]],
+    [booked(stay(0, 2, 1)), booked(stay(1, 1, 1))],
+  ) fails Overbooked { night: 1 }
+}
+
+test "nobody changes room type during a stay" {
+  expect rooms_given([[0, 1], [1, 0]], [booked(stay(0, 2))]) fails Overbooked { night: 1 }
+}
+
+test "bookings are refused only if no placing of them fits" (seed: u32) {
+  var rng = random.new(seed)
+  var hotel = random_hotel(edit rng, 5, 3, 2)
+  for _ in 0..rng.below(6) {
+    hotel.bookings.push(booked(random_stay(edit rng, hotel), rng.below(3)))
+  }
+
+  holds = place(hotel) catch Overbooked { night } {
+    expect not can_honor(hotel.rooms, cut_off(hotel.bookings, night + 1))
+    expect can_honor(hotel.rooms, cut_off(hotel.bookings, night))
+    return
+  }
+
+  expect holds.map(hold => booked(hold.stay, hold.rooms())) == hotel.bookings
+  expect inventory.rooms_left(hotel.rooms, holds) is not none
+}
+
+fn cut_off(bookings: [Booking], end: Size) -> List<Booking> {
+  bookings.filter(booking => booking.stay.arrival < end).map(booking => {
+    booked(Stay { ..booking.stay, departure: min(booking.stay.departure, end) }, booking.rooms)
+  })
+}

@@ -1,0 +1,122 @@
+// The linear program that shares rooms among stays, across all nights.
+//
+// Stays with the same dates form a ladder, with a rung for each room type. At each rung, the guests
+// who asked for that type and those who came up from below are either placed there or sent up. Each
+// night's occupancy is the night before's, plus arrivals, less departures, so a stay takes two
+// entries however long it is.
+import ./basis { Entry }
+import ./demand { Rooms }
+import ./hotel { Booking, RoomGrid, Stay }
+import ./inventory { Hold }
+import ./simplex { Curve, Program }
+import ./whole
+
+// The Maps and lists hold the numbers of the program's variables.
+pub type Model {
+  program: Program,
+  rooms: RoomGrid,
+  type_count: Size,
+  sales: Map<Stay, Size> = Map(),       // Rooms sold, by the type that was asked for.
+  placements: Map<Stay, Size> = Map(),  // Rooms given, by the type that the guests get.
+  occupancy: List<List<Size>> = [],     // By night, and then by room type.
+}
+
+// Each curve says how many rooms a stay may be sold, and what they earn.
+pub fn Model.new(rooms: RoomGrid, type_count: Size, curves: Map<Stay, Curve>) -> Model {
+  var model = Model { program: Program.new(), rooms, type_count }
+  var starting = List.filled(rooms.size, List<Stay>())
+  for stay in curves.keys().sorted_by(stay => stay.room_type) {
+    edit lowest = starting[stay.arrival]
+    if not lowest.any(other => other.departure == stay.departure) { lowest.push(stay) }
+  }
+
+  // No ladder can reach this many rooms, so only occupancy ever takes a price.
+  unreachable = F64(rooms.map(night => night.sum()).max() else 0) + 1.0
+  var changes = List.filled(rooms.size + 1, List.filled(type_count, List<Entry>()))
+  for night, stays in starting {
+    for stay in stays { model.add_ladder(stay, curves, unreachable, edit changes) }
+    model.add_night(changes[night])
+  }
+
+  model
+}
+
+// Adds the rungs from `lowest`'s room type up, and notes their arrivals and departures in
+// `changes`.
+fn Model.add_ladder(
+  edit self,
+  lowest: Stay,
+  curves: Map<Stay, Curve>,
+  unreachable: F64,
+  edit changes: List<List<List<Entry>>>,
+) {
+  var from_below: Size? = none
+  for room_type in lowest.room_type..@type_count {
+    stay = Stay { ..lowest, room_type }
+    var guests = List<Entry>()
+    if from_below is some(upgraded) { guests.push(Entry { index: upgraded, value: 1.0 }) }
+    if curves.get(stay) is some(curve) {
+      sold = @program.add(curve)
+      @sales[stay] = sold
+      guests.push(Entry { index: sold, value: 1.0 })
+    }
+
+    if room_type + 1 < @type_count {
+      // Of two plans that earn the same, the one with fewer upgraded nights is better.
+      sent_up = @program.add(Curve.between(0.0, unreachable), preference: -F64(stay.nights()))
+      guests.push(Entry { index: sent_up, value: -1.0 })
+      from_below = sent_up
+    }
+
+    placed = @program.add_sum(guests, Curve.between(0.0, unreachable))
+    @placements[stay] = placed
+    changes[stay.arrival][room_type].push(Entry { index: placed, value: 1.0 })
+    changes[stay.departure][room_type].push(Entry { index: placed, value: -1.0 })
+  }
+}
+
+fn Model.add_night(edit self, changes: [List<Entry>]) {
+  night = @occupancy.size
+  var tonight = List<Size>()
+  for room_type, change in changes {
+    var terms = copy change
+    if night > 0 {
+      terms.push(Entry { index: @occupancy[night - 1][room_type], value: 1.0 })
+    }
+
+    tonight.push(@program.add_sum(terms, occupancy_up_to(F64(@rooms[night][room_type]))))
+  }
+
+  @occupancy.push(tonight)
+}
+
+// Occupancy can't be negative anyway. A limit at zero could give an empty night a negative price.
+fn occupancy_up_to(rooms: F64) -> Curve { Curve.between(-1.0, rooms) }
+
+// Solves the program in whole rooms, or returns false if the stays that have to be sold can't be.
+pub fn Model.solve_in_whole_rooms(edit self) -> Bool {
+  whole.solve(edit @program, @placements.values())
+}
+
+// Divides the whole solution's rooms among requests that add up to its sales. Those for the best
+// types go first, and each gets the lowest type that will do, so the rest always fit.
+pub fn Model.holds(self, requests: [Booking]) -> List<Hold> {
+  var unassigned = Map<Stay, Int>()
+  for stay, placed in @placements { unassigned[stay] = whole.value(@program, placed) }
+
+  var given: List<List<Rooms>> = List.filled(requests.size, List.filled(@type_count, Rooms(0)))
+  for at in List.filled_by(requests.size, at => at).sorted_by(at => -requests[at].stay.room_type) {
+    stay = requests[at].stay
+    var needed = Int(requests[at].rooms)
+    for room_type in stay.room_type..@type_count {
+      edit available =
+        unassigned.get(Stay { ..stay, room_type }) else panic("every request has a ladder")
+      rooms = min(needed, available)
+      given[at][room_type] = rooms
+      available -= rooms
+      needed -= rooms
+    }
+  }
+
+  List.filled_by(requests.size, at => Hold { stay: requests[at].stay, by_type: given[at] })
+}
