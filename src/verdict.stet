@@ -1,0 +1,88 @@
+// Decides whether a stay is on sale, in whole cents, from the same bid prices that are printed.
+import ./demand { Cents }
+import ./hotel { Stay }
+
+// For each night and room type, the least that a room should earn, or none if no room is left.
+pub type BidPrices = List<List<Cents?>>
+
+// A room type that's free for a whole stay, and the sum of its bid prices on those nights.
+pub data Offer { room_type: Size, cost: Int }
+
+// The offer is the cheapest one. `full` means that there's none.
+pub type Verdict = open(Offer) | closed(Offer) | full
+
+pub spec fn is_free(bids: [List<Cents?>], stay: Stay, room_type: Int) -> Bool {
+  every night in stay.arrival..stay.departure { bid_on(bids, night, room_type) is not none }
+}
+
+pub spec fn sum_of_bids(bids: [List<Cents?>], stay: Stay, room_type: Int) -> Int {
+  range_list(stay.arrival, stay.departure).sum(night => Int(bid_on(bids, night, room_type) else 0))
+}
+
+spec fn bid_on(bids: [List<Cents?>], night: Int, room_type: Int) -> Cents? {
+  if 0 <= night < bids.size and 0 <= room_type < bids[night].size {
+    bids[night][room_type]
+  } else {
+    none
+  }
+}
+
+// The revenue pays for every night in a room of this type.
+pub spec fn covers(bids: [List<Cents?>], stay: Stay, revenue: Int, room_type: Int) -> Bool {
+  is_free(bids, stay, room_type) and revenue >= sum_of_bids(bids, stay, room_type)
+}
+
+// An open stay covers the bid prices of a type that's no lower than its own. Any other covers none.
+pub spec fn is_justified(
+  verdict: Verdict,
+  bids: [List<Cents?>],
+  type_count: Int,
+  stay: Stay,
+  revenue: Int,
+) -> Bool {
+  if verdict is :open(offer) {
+    stay.room_type <= offer.room_type < type_count and covers(bids, stay, revenue, offer.room_type)
+  } else {
+    every room_type in stay.room_type..type_count { not covers(bids, stay, revenue, room_type) }
+  }
+}
+
+pub fn decide(bids: BidPrices, type_count: Size, stay: Stay, revenue: Cents) -> Verdict {
+  claim is_justified(result, bids, type_count, stay, revenue)
+
+  offer = cheapest_offer(bids, type_count, stay) else return :full
+  if revenue >= offer.cost { :open(offer) } else { :closed(offer) }
+}
+
+// Of offers that cost the same, this is the one of the lowest type.
+fn cheapest_offer(bids: BidPrices, type_count: Size, stay: Stay) -> Offer? {
+  claim if result is some(offer) {
+    stay.room_type <= offer.room_type < type_count
+      and is_free(bids, stay, offer.room_type)
+      and offer.cost == sum_of_bids(bids, stay, offer.room_type)
+  }
+
+  claim every room_type in stay.room_type..type_count {
+    if is_free(bids, stay, room_type) {
+      result is some(offer) and offer.cost <= sum_of_bids(bids, stay, room_type)
+    }
+  }
+
+  var best: Offer? = none
+  for room_type in stay.room_type..type_count {
+    cost = cost_in(bids, stay, room_type) else continue
+    if best is some(cheapest) and cheapest.cost <= cost { continue }
+    best = Offer { room_type, cost }
+  }
+
+  best
+}
+
+fn cost_in(bids: BidPrices, stay: Stay, room_type: Size) -> Int? {
+  claim (result is not none) == is_free(bids, stay, room_type)
+  claim if result is some(cost) { cost == sum_of_bids(bids, stay, room_type) }
+
+  var total = 0
+  for night in stay.arrival..stay.departure { total += try bids[night][room_type] }
+  total
+}

@@ -1,0 +1,22 @@
+import ./samples { stay }
+
+const bids: BidPrices = [[40, 90], [200, 100], [none, 0], [0, none]]
+
+test "a stay is open down to the exact sum of its bid prices" {
+  expect decide(bids, 2, stay(0, 1), 40) == :open(Offer { room_type: 0, cost: 40 })
+  expect decide(bids, 2, stay(0, 1), 39) == :closed(Offer { room_type: 0, cost: 40 })
+}
+
+test "an upgrade is priced for the whole stay, and not night by night" {
+  expect decide(bids, 2, stay(0, 2), 190) == :open(Offer { room_type: 1, cost: 190 })
+  expect decide(bids, 2, stay(0, 2), 140) == :closed(Offer { room_type: 1, cost: 190 })
+}
+
+test "a lower type is never offered" {
+  expect decide(bids, 2, stay(0, 1, 1), 50) == :closed(Offer { room_type: 1, cost: 90 })
+  expect decide(bids, 2, stay(3, 1, 1), 999) == :full
+}
+
+test "a stay is full if no one type is free on all its nights" {
+  expect decide(bids, 2, stay(2, 2), 999) == :full
+}
