@@ -11,6 +11,10 @@ import ./inventory { Hold }
 import ./simplex { Curve, Program }
 import ./whole
 
+// Whole numbers of rooms leave a price open between what the last room earns and what one more
+// would. Holding back this much of a room picks the first, which is what a sale gives up.
+const sliver = 1e-4
+
 // The Maps and lists hold the numbers of the program's variables.
 pub type Model {
   program: Program,
@@ -92,6 +96,26 @@ fn Model.add_night(edit self, changes: [List<Entry>]) {
 
 // Occupancy can't be negative anyway. A limit at zero could give an empty night a negative price.
 fn occupancy_up_to(rooms: F64) -> Curve { Curve.between(-1.0, rooms) }
+
+// Solves the program with fractions allowed, and returns what the last room of each type is worth
+// on each night. Selling nothing has to be allowed. Where there's no room, the number means
+// nothing.
+pub fn Model.room_values(edit self) -> List<List<F64>> {
+  @hold_back(sliver)
+  if not @program.maximize() { panic("selling nothing always fits") }
+  @program.drop_preferences()
+  values = @occupancy.map(night => night.map(variable => @program.shadow_price(variable)))
+  @hold_back(0.0)
+  values
+}
+
+fn Model.hold_back(edit self, rooms: F64) {
+  for night, variables in @occupancy {
+    for room_type, variable in variables {
+      @program.reshape(variable, occupancy_up_to(max(F64(@rooms[night][room_type]) - rooms, 0.0)))
+    }
+  }
+}
 
 // Solves the program in whole rooms, or returns false if the stays that have to be sold can't be.
 pub fn Model.solve_in_whole_rooms(edit self) -> Bool {

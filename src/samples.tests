@@ -1,8 +1,8 @@
 // Small hotels for tests, and a slow search that shares no code with the solver.
 import random
 import time
-import ./demand { Rooms }
-import ./hotel { Booking, Hotel, RoomGrid, Stay }
+import ./demand { Cents, Demand, Rooms }
+import ./hotel { Booking, Forecast, Hotel, RoomGrid, Stay }
 
 pub fn stay(arrival: Size, nights: Size, room_type: Size = 0) -> Stay {
   Stay { arrival, departure: arrival + nights, room_type }
@@ -59,4 +59,9 @@ pub fn can_honor(rooms: RoomGrid, bookings: [Booking]) -> Bool {
   })
 
   best_total(rooms, guests) == guests.size
+}
+
+// A stay that exactly `rooms` guests will ask for.
+pub fn certain(wanted: Stay, revenue: Cents, rooms: Int = 1) -> Forecast {
+  Forecast { stay: wanted, revenue, demand: Demand { mean: F64(rooms), deviation: 0.0 } }
 }
