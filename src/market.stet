@@ -1,9 +1,10 @@
 // Sets the forecast demand against the rooms that the bookings have left.
 import ./demand { Cents, Step }
-import ./hotel { Forecast, Hotel, RoomGrid, Stay }
+import ./hotel { Booking, Forecast, Hotel, RoomGrid, Stay }
+import ./inventory { Hold }
 import ./model { Model }
 import ./simplex { Curve, Piece }
-import ./verdict { BidPrices }
+import ./verdict { BidPrices, Verdict }
 
 // A price that's this far short of a whole cent is that cent, with some rounding error.
 const cent_tolerance = 1e-6
@@ -79,4 +80,60 @@ pub fn Market.bid_prices(edit self) -> BidPrices {
 // A price lies between nothing and the dearest step, so the clamp only takes out rounding error.
 fn whole_cents(price: F64) -> Cents {
   (price + cent_tolerance).floor().to_int_clamped(0, demand.max_cents)
+}
+
+// Shares out whole rooms among the open stays. There's a verdict and a hold for each forecast.
+pub fn Market.allot(edit self, verdicts: [Verdict]) -> List<Hold> {
+  var ranked = rank_steps(@forecasts, @steps)
+  for stay, edit rates in ranked {
+    rates.retain(rate => verdicts[rate.forecast] is :open(_))
+    @model.replace_curve(stay, curve_of(rates))
+  }
+
+  if not @model.solve_in_whole_rooms() { panic("selling nothing always fits") }
+
+  var requests = @forecasts.map(forecast => Booking { stay: forecast.stay, rooms: 0 })
+  for stay, rates in ranked {
+    var sold = @model.rooms_sold(stay)
+    for rate in rates {
+      rooms = min(sold, rate.step.rooms)
+      requests[rate.forecast].rooms += rooms
+      sold -= rooms
+    }
+  }
+
+  @model.holds(requests)
+}
+
+// What the allotments are expected to earn, in cents.
+pub fn Market.expected_revenue(self, allotments: [Hold]) -> i128 {
+  var total = i128(0)
+  for at, hold in allotments {
+    var rooms = hold.rooms()
+    for step in @steps[at] {
+      total += i128(min(rooms, step.rooms)) * step.value
+      rooms -= min(rooms, step.rooms)
+    }
+  }
+
+  total
+}
+
+// No allotments can be expected to earn more than this: every room's bid price, and whatever each
+// step would earn above its own bid prices. That holds for any prices, and is least for the right
+// ones, so it shows how good a plan is without trusting the solver.
+pub fn Market.revenue_ceiling(self, bids: BidPrices, verdicts: [Verdict]) -> i128 {
+  var total = i128(0)
+  for night, prices in bids {
+    for room_type, price in prices {
+      if price is some(bid) { total += i128(bid) * @left[night][room_type] }
+    }
+  }
+
+  for at, verdict in verdicts {
+    :open(offer) = verdict else continue
+    for step in @steps[at] { total += i128(max(step.value - offer.cost, 0)) * step.rooms }
+  }
+
+  total
 }

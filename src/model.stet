@@ -117,10 +117,19 @@ fn Model.hold_back(edit self, rooms: F64) {
   }
 }
 
+pub fn Model.replace_curve(edit self, stay: Stay, take curve: Curve) {
+  @program.reshape(@sales_of(stay), curve)
+}
+
+fn Model.sales_of(self, stay: Stay) -> Size { @sales.get(stay) else panic("the stay has a curve") }
+
 // Solves the program in whole rooms, or returns false if the stays that have to be sold can't be.
 pub fn Model.solve_in_whole_rooms(edit self) -> Bool {
   whole.solve(edit @program, @placements.values())
 }
+
+// Once the placements are whole, so are the sales.
+pub fn Model.rooms_sold(self, stay: Stay) -> Int { whole.value(@program, @sales_of(stay)) }
 
 // Divides the whole solution's rooms among requests that add up to its sales. Those for the best
 // types go first, and each gets the lowest type that will do, so the rest always fit.

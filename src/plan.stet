@@ -1,0 +1,95 @@
+// Makes the plan, and holds it to the hotel's rules. The solver works in floats and isn't proved,
+// so what it proposes is checked here in whole numbers.
+import ./bookings
+import ./hotel { Booking, Forecast, Hotel, RoomGrid }
+import ./inventory { Hold, leaves, rooms_held, rooms_left }
+import ./market { Market }
+import ./verdict { BidPrices, Verdict, decide, is_justified }
+
+pub data Plan {
+  booked: List<Hold>,  // For each booking.
+  left: RoomGrid,      // After the bookings.
+  bids: BidPrices,
+  verdicts: List<Verdict>,  // For each forecast.
+  allotments: List<Hold>,   // For each forecast.
+  expected_revenue: i128,
+  revenue_ceiling: i128,
+}
+
+// Fails if the existing bookings can't all be honored.
+pub fn make(hotel: Hotel) -> Plan {
+  // Every booking has its rooms, and they exist.
+  claim if succeeds {
+    honors(result.booked, hotel.bookings) and leaves(hotel.rooms, result.booked, result.left)
+  }
+
+  // A stay is open if, and only if, its revenue covers the bid prices of all its nights.
+  claim if succeeds {
+    result.verdicts.size == hotel.forecasts.size and every at, forecast in hotel.forecasts {
+      is_justified(
+        result.verdicts[at],
+        result.bids,
+        hotel.room_types.size,
+        forecast.stay,
+        forecast.revenue,
+      )
+    }
+  }
+
+  claim if succeeds { follows(result.allotments, hotel.forecasts, result.verdicts) }
+
+  // The allotments fit in the rooms left.
+  claim if succeeds {
+    every night, rooms in result.left {
+      every room_type, left in rooms { rooms_held(result.allotments, night, room_type) <= left }
+    }
+  }
+
+  // The hotel never promises a room twice, even if every allotment sells.
+  claim if succeeds {
+    every night, rooms in hotel.rooms {
+      every room_type, total in rooms {
+        rooms_held(result.booked + result.allotments, night, room_type) <= total
+      }
+    }
+  }
+
+  // Nobody is in a lower room type than they asked for.
+  claim if succeeds {
+    every hold in result.booked + result.allotments {
+      every room_type, rooms in hold.by_type { rooms == 0 or room_type >= hold.stay.room_type }
+    }
+  }
+
+  booked = bookings.place(hotel)
+  if not honors(booked, hotel.bookings) { panic("every booking is placed") }
+  left = rooms_left(hotel.rooms, booked) else panic("the bookings fit")
+
+  var market = Market.new(hotel, left)
+  bids = market.bid_prices()
+  verdicts = hotel.forecasts.map(forecast => {
+    decide(bids, hotel.room_types.size, forecast.stay, forecast.revenue)
+  })
+
+  allotments = market.allot(verdicts)
+  if not follows(allotments, hotel.forecasts, verdicts) { panic("only open stays have rooms") }
+  if rooms_left(left, allotments) is none { panic("the allotments fit") }
+
+  expected_revenue = market.expected_revenue(allotments)
+  revenue_ceiling = market.revenue_ceiling(bids, verdicts)
+  Plan { booked, left, bids, verdicts, allotments, expected_revenue, revenue_ceiling }
+}
+
+// Each booking has a hold for its own nights and number of rooms.
+fn honors(holds: [Hold], wanted: [Booking]) -> Bool {
+  holds.size == wanted.size and every at, booking in wanted {
+    holds[at].stay == booking.stay and holds[at].by_type.sum() == booking.rooms
+  }
+}
+
+// Each forecast has a hold for its own nights, which is empty unless the stay is open.
+fn follows(holds: [Hold], forecasts: [Forecast], verdicts: [Verdict]) -> Bool {
+  holds.size == forecasts.size == verdicts.size and every at, forecast in forecasts {
+    holds[at].stay == forecast.stay and (verdicts[at] is :open(_) or holds[at].by_type.sum() == 0)
+  }
+}

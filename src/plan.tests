@@ -1,0 +1,99 @@
+import random
+import ./demand { Demand }
+import ./samples { Guest, best_total, certain, hotel_with, random_hotel, random_stay, stay }
+
+fn allotted(plan: Plan) -> RoomGrid { plan.allotments.map(hold => hold.by_type) }
+fn open_stays(plan: Plan) -> List<Bool> { plan.verdicts.map(verdict => verdict is :open(_)) }
+
+test "a cheap week takes the last room on Tuesday from a dear night" {
+  plan = make(Hotel {
+    ..hotel_with(List.filled(7, [10])),
+    bookings: [Booking { stay: stay(1, 1), rooms: 9 }],
+    forecasts: [certain(stay(1, 1), 250), certain(stay(0, 7), 7 * 80)],
+  })
+
+  expect open_stays(plan) == [false, true] and allotted(plan) == [[0], [1]]
+  expect plan.expected_revenue == 560 and plan.revenue_ceiling == 560
+}
+
+test "two dear nights beat the cheap stay that spans them" {
+  forecasts = [certain(stay(0, 2), 150), certain(stay(0, 1), 100), certain(stay(1, 1), 100)]
+  plan = make(Hotel { ..hotel_with([[1], [1]]), forecasts })
+  expect open_stays(plan) == [false, true, true] and allotted(plan) == [[0], [1], [1]]
+}
+
+test "a guest is upgraded only into a room that would earn less otherwise" {
+  forecasts = [
+    certain(stay(0, 1, 0), 100, 5),
+    certain(stay(0, 1, 1), 300),
+    certain(stay(0, 1, 1), 90),
+  ]
+  expect allotted(make(Hotel { ..hotel_with([[2, 2]]), forecasts })) == [[2, 1], [0, 1], [0, 0]]
+  expect allotted(make(Hotel { ..hotel_with([[9, 9]]), forecasts })) == [[5, 0], [0, 1], [0, 1]]
+}
+
+test "a booking keeps its room, whatever a new guest would pay" {
+  plan = make(Hotel {
+    ..hotel_with([[1]]),
+    bookings: [Booking { stay: stay(0, 1), rooms: 1 }],
+    forecasts: [certain(stay(0, 1), 1_000_000)],
+  })
+
+  expect plan.verdicts == [:full] and allotted(plan) == [[0]]
+}
+
+test "the checks refuse a short, moved or missing booking, and rooms for a closed stay" {
+  hold = Hold { stay: stay(0, 2), by_type: [1, 1] }
+  expect honors([hold], [Booking { stay: stay(0, 2), rooms: 2 }])
+  expect not honors([hold], [Booking { stay: stay(0, 2), rooms: 3 }])
+  expect not honors([hold], [Booking { stay: stay(0, 3), rooms: 2 }])
+  expect not honors([], [Booking { stay: stay(0, 2), rooms: 2 }])
+  expect not follows([hold], [certain(stay(0, 2), 5)], [:full])
+}
+
+test "against trying every plan, it's the best with one room type, and never above its ceiling" (
+  seed: u32,
+) {
+  var rng = random.new(seed)
+  types = 1 + rng.below(3)
+  var hotel = random_hotel(edit rng, 4, types, 2), guests = List<Guest>()
+  for _ in 0..rng.below(6) {
+    guest = Guest { stay: random_stay(edit rng, hotel), value: 1000 * rng.below(6) }
+    if rng.below(2) == 0 {
+      hotel.forecasts.push(certain(guest.stay, guest.value))
+    } else {
+      hotel.forecasts.push(Forecast {
+        stay: guest.stay,
+        revenue: guest.value,
+        demand: Demand { mean: 1.5, deviation: 0.0 },
+      })
+
+      guests.push(Guest { ..guest, value: guest.value / 2 })
+    }
+
+    guests.push(guest)
+  }
+
+  plan = make(hotel)
+  best = best_total(hotel.rooms, guests)
+  expect plan.expected_revenue <= best <= plan.revenue_ceiling
+  if types == 1 { expect plan.expected_revenue == plan.revenue_ceiling }
+}
+
+test "a busy fortnight earns within half a percent of its ceiling" (seed: u32) {
+  var rng = random.new(seed)
+  var hotel = random_hotel(edit rng, 14, 3, 40)
+  for _ in 0..200 {
+    wanted = random_stay(edit rng, hotel)
+    revenue = wanted.nights() * (5000 * (wanted.room_type + 1) + 1000 * rng.below(8))
+    demand = Demand {
+      mean: 4.0 * rng.float(),
+      deviation: if rng.below(2) == 0 { none } else { F64(rng.below(3)) },
+    }
+
+    hotel.forecasts.push(Forecast { stay: wanted, revenue, demand })
+  }
+
+  plan = make(hotel)
+  expect plan.revenue_ceiling * 995 <= plan.expected_revenue * 1000 <= plan.revenue_ceiling * 1000
+}
