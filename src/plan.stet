@@ -12,6 +12,7 @@ pub data Plan {
   bids: BidPrices,
   verdicts: List<Verdict>,  // For each forecast.
   allotments: List<Hold>,   // For each forecast.
+  spare: RoomGrid,          // After the allotments too.
   expected_revenue: i128,
   revenue_ceiling: i128,
 }
@@ -39,11 +40,7 @@ pub fn make(hotel: Hotel) -> Plan {
   claim if succeeds { follows(result.allotments, hotel.forecasts, result.verdicts) }
 
   // The allotments fit in the rooms left.
-  claim if succeeds {
-    every night, rooms in result.left {
-      every room_type, left in rooms { rooms_held(result.allotments, night, room_type) <= left }
-    }
-  }
+  claim if succeeds { leaves(result.left, result.allotments, result.spare) }
 
   // The hotel never promises a room twice, even if every allotment sells.
   claim if succeeds {
@@ -73,11 +70,11 @@ pub fn make(hotel: Hotel) -> Plan {
 
   allotments = market.allot(verdicts)
   if not follows(allotments, hotel.forecasts, verdicts) { panic("only open stays have rooms") }
-  if rooms_left(left, allotments) is none { panic("the allotments fit") }
+  spare = rooms_left(left, allotments) else panic("the allotments fit")
 
   expected_revenue = market.expected_revenue(allotments)
   revenue_ceiling = market.revenue_ceiling(bids, verdicts)
-  Plan { booked, left, bids, verdicts, allotments, expected_revenue, revenue_ceiling }
+  Plan { booked, left, bids, verdicts, allotments, spare, expected_revenue, revenue_ceiling }
 }
 
 // Each booking has a hold for its own nights and number of rooms.

@@ -1,0 +1,59 @@
+import ./hotel { Booking, Forecast }
+import ./samples { certain, hotel_with, stay }
+
+fn sample() -> Hotel {
+  Hotel {
+    ..hotel_with([[1, 2], [1, 0]]),
+    room_types: ["twin", "suite"],
+    bookings: [Booking { stay: stay(0, 1), rooms: 2 }],
+    forecasts: [
+      Forecast { ..certain(stay(0, 1), 9000, 3), rate: "flex" },
+      Forecast { ..certain(stay(0, 1), 8995), rate: "=saver" },
+      Forecast { ..certain(stay(0, 2), 50_000), rate: "long" },
+    ],
+  }
+}
+
+test "the page has every table" {
+  expect page(sample(), plan.make(sample())) == """
+    Stays on sale: 1 of 3
+    Booked rooms honored: 2, of which 1 upgraded
+    Expected revenue from the allotments: 90.00
+    No allotments could expect more than: 90.00
+
+    Bid prices
+    night       day  room_type  rooms  booked  left  allotted  bid_price
+    1970-01-01  Thu  twin           1       1     0         0       full
+    1970-01-01  Thu  suite          2       1     1         1      90.00
+    1970-01-02  Fri  twin           1       0     1         0       0.00
+    1970-01-02  Fri  suite          0       0     0         0       full
+
+    Stays
+    arrival     nights  room_type  rate    revenue  bid_total  margin  priced_as  status  allotted  upgrades
+    1970-01-01       1  twin       flex      90.00      90.00    0.00  suite      open           1  1 to suite
+    1970-01-01       1  twin       =saver    89.95      90.00   -0.05  suite      closed         0
+    1970-01-01       2  twin       long     500.00                                full           0
+
+    Existing bookings to upgrade
+    arrival     nights  room_type  rooms  upgrades
+    1970-01-01       1  twin           2  1 to suite
+
+    """
+}
+
+test "a spreadsheet has one table, and no cell that would run as a formula" {
+  expect spreadsheet(:stays, sample(), plan.make(sample())) == """
+    arrival,nights,room_type,rate,revenue,bid_total,margin,priced_as,status,allotted,upgrades
+    1970-01-01,1,twin,flex,90.00,90.00,0.00,suite,open,1,1 to suite
+    "1970-01-01","1","twin","'=saver","89.95","90.00","-0.05","suite","closed","0",""
+    1970-01-01,2,twin,long,500.00,,,,full,0,
+
+    """
+}
+
+test money {
+  0                                       => "0.00"
+  -5                                      => "-0.05"
+  123_456                                 => "1234.56"
+  i128(1_000_000_000_000) * 1_000_000_000 => "10000000000000000000.00"
+}
