@@ -97,3 +97,16 @@ test "a busy fortnight earns within half a percent of its ceiling" (seed: u32) {
   plan = make(hotel)
   expect plan.revenue_ceiling * 995 <= plan.expected_revenue * 1000 <= plan.revenue_ceiling * 1000
 }
+
+test "tiny and huge amounts together still give a plan under its ceiling" (seed: u32) {
+  var rng = random.new(seed)
+  var hotel = random_hotel(edit rng, 10, 4, if rng.below(2) == 0 { 5 } else { demand.max_rooms })
+  for _ in 0..rng.below(80) {
+    wanted = random_stay(edit rng, hotel)
+    revenue = min(Int(10).pow(rng.below(13)) * (1 + rng.below(2)), demand.max_cents)
+    hotel.forecasts.push(certain(wanted, revenue, 1 + rng.below(Int(10).pow(rng.below(7)))))
+  }
+
+  plan = make(hotel)
+  expect plan.revenue_ceiling * 8 <= plan.expected_revenue * 10 <= plan.revenue_ceiling * 10
+}
