@@ -7,6 +7,9 @@
   first night on which they stop fitting, and exits with 1.
 - **May a booking be upgraded just to make room for new demand?** Taken as no. Bookings are
   upgraded only where a type is oversold, so the rooms left are the ones that the hotel sees.
+- **Are the forecasts coarse enough for steps?** Each row gets its own steps, as the spec says, so
+  rooms aren't pooled between rows. With many rows of under a guest each, that understates the bid
+  prices and leaves cheap rates open. The owner may want to compare them with real results.
 - **Does one run cover the whole group?** Taken as one hotel a run, since hotels share no rooms.
 
 ## Rules that must always hold
@@ -17,3 +20,19 @@
 5. A closed stay is allotted no rooms.
 6. Each further room for a stay is expected to earn no more than the one before, and never more
    than the stay pays.
+
+## Other rules
+- With a deviation, demand is a normal curve that's cut off at zero, and scaled back to its mean.
+- Steps are rounded to the nearest cent, and bid prices down to a cent. A stay whose revenue equals
+  its bid total is open.
+- A stay can be open with no rooms allotted, when a request is unlikely but would be worth taking.
+- Spare rooms are allotted to any step worth a cent, so an allotment can be well above the mean.
+- Of plans that earn the same, the one with fewer upgraded nights is preferred.
+- If several full nights are only ever wanted together, just the sum of their bid prices is fixed,
+  and one of them may carry it all. The same files always give the same answer.
+- Only nights that a booking or a forecast covers are planned. Out-of-service rows for other nights
+  are ignored, and those for the same night and type add up.
+- Bookings for the same stay add up. Two forecasts for the same stay and rate are refused.
+- To keep the arithmetic accurate, a count of rooms, a demand or a deviation is at most 1,000,000,
+  and one room's revenue for a stay at most 10,000,000,000.
+- In CSV output, a name that a spreadsheet would run as a formula gets a ' before it.
