@@ -23,7 +23,7 @@ are written as 2027-03-02.
 | `--bookings` | arrival, nights, room_type, rooms | What's already sold. |
 | `--out-of-service` | night, room_type, rooms | Rooms that can't be used that night. |
 
-To weigh a stay that isn't forecast, add it with a demand of 0, which changes no bid price.
+To weigh a stay that isn't forecast, add it with a demand of 0, so that it takes no rooms.
 
 ## What it prints
 - **Bid prices.** For each night and room type, what the last room left is expected to earn, and so
