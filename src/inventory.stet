@@ -35,9 +35,7 @@ pub fn rooms_left(rooms: RoomGrid, holds: [Hold]) -> RoomGrid? {
   claim if result is some(left) { leaves(rooms, holds, left) }
 
   var left = copy rooms
-  for at, hold in holds {
-    invariant leaves(rooms, holds[..at], left)
-
+  for hold in holds {
     if not deduct(edit left, hold) { return none }
   }
 
