@@ -4,7 +4,7 @@ import ./bookings
 import ./hotel { Booking, Forecast, Hotel, RoomGrid }
 import ./inventory { Hold, leaves, rooms_held, rooms_left }
 import ./market { Market }
-import ./verdict { BidPrices, Verdict, decide, is_justified }
+import ./verdict { BidPrices, Verdict, decide, is_justified, is_quoted }
 
 pub data Plan {
   booked: List<Hold>,  // For each booking.
@@ -28,6 +28,20 @@ pub fn make(hotel: Hotel) -> Plan {
   claim if succeeds {
     result.verdicts.size == hotel.forecasts.size and every at, forecast in hotel.forecasts {
       is_justified(
+        result.verdicts[at],
+        result.bids,
+        hotel.room_types.size,
+        forecast.stay,
+        forecast.revenue,
+      )
+    }
+  }
+
+  // Each stay is quoted the type and the sum of its cheapest offer, and is full only if it has
+  // none.
+  claim if succeeds {
+    every at, forecast in hotel.forecasts {
+      is_quoted(
         result.verdicts[at],
         result.bids,
         hotel.room_types.size,

@@ -47,25 +47,48 @@ pub spec fn is_justified(
   }
 }
 
+// No free type, the stay's own or better, costs less than the offer, and no lower one costs the
+// same.
+pub spec fn is_cheapest(offer: Offer, bids: [List<Cents?>], type_count: Int, stay: Stay) -> Bool {
+  stay.room_type <= offer.room_type < type_count
+    and is_free(bids, stay, offer.room_type)
+    and offer.cost == sum_of_bids(bids, stay, offer.room_type)
+    and every other in stay.room_type..type_count {
+      if is_free(bids, stay, other) {
+        offer.cost <= sum_of_bids(bids, stay, other)
+          and (other >= offer.room_type or offer.cost < sum_of_bids(bids, stay, other))
+      }
+    }
+}
+
+// An open or closed stay is quoted its cheapest offer, and a full one has no type that's free.
+pub spec fn is_quoted(
+  verdict: Verdict,
+  bids: [List<Cents?>],
+  type_count: Int,
+  stay: Stay,
+  revenue: Int,
+) -> Bool {
+  match verdict {
+    :open(offer) => is_cheapest(offer, bids, type_count, stay) and revenue >= offer.cost
+    :closed(offer) => is_cheapest(offer, bids, type_count, stay) and revenue < offer.cost
+    :full => every room_type in stay.room_type..type_count { not is_free(bids, stay, room_type) }
+  }
+}
+
 pub fn decide(bids: BidPrices, type_count: Size, stay: Stay, revenue: Cents) -> Verdict {
   claim is_justified(result, bids, type_count, stay, revenue)
+  claim is_quoted(result, bids, type_count, stay, revenue)
 
   offer = cheapest_offer(bids, type_count, stay) else return :full
   if revenue >= offer.cost { :open(offer) } else { :closed(offer) }
 }
 
-// Of offers that cost the same, this is the one of the lowest type.
 fn cheapest_offer(bids: BidPrices, type_count: Size, stay: Stay) -> Offer? {
   claim if result is some(offer) {
-    stay.room_type <= offer.room_type < type_count
-      and is_free(bids, stay, offer.room_type)
-      and offer.cost == sum_of_bids(bids, stay, offer.room_type)
-  }
-
-  claim every room_type in stay.room_type..type_count {
-    if is_free(bids, stay, room_type) {
-      result is some(offer) and offer.cost <= sum_of_bids(bids, stay, room_type)
-    }
+    is_cheapest(offer, bids, type_count, stay)
+  } else {
+    every room_type in stay.room_type..type_count { not is_free(bids, stay, room_type) }
   }
 
   var best: Offer? = none

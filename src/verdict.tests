@@ -20,3 +20,7 @@ test "a lower type is never offered" {
 test "a stay is full if no one type is free on all its nights" {
   expect decide(bids, 2, stay(2, 2), 999) == :full
 }
+
+test "of types that cost the same, the lowest is offered" {
+  expect decide([[9, 5, 5]], 3, stay(0, 1), 5) == :open(Offer { room_type: 1, cost: 5 })
+}
