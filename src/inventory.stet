@@ -30,6 +30,13 @@ pub spec fn leaves(rooms: [List<Rooms>], holds: [Hold], left: [List<Rooms>]) -> 
   }
 }
 
+// A room of this type is left on each of the stay's nights.
+pub spec fn has_room(left: [List<Rooms>], stay: Stay, room_type: Int) -> Bool {
+  every night in stay.arrival..stay.departure {
+    night < left.size and 0 <= room_type < left[night].size and left[night][room_type] > 0
+  }
+}
+
 // Returns the rooms that the holds leave, or none if they'd take more than there are.
 pub fn rooms_left(rooms: RoomGrid, holds: [Hold]) -> RoomGrid? {
   claim if result is some(left) { leaves(rooms, holds, left) }

@@ -4,7 +4,7 @@ import ./hotel { Booking, Forecast, Hotel, RoomGrid, Stay }
 import ./inventory { Hold }
 import ./model { Model }
 import ./simplex { Curve, Piece }
-import ./verdict { BidPrices, Verdict }
+import ./verdict { BidPrices, Verdict, prices_rooms }
 
 // A price that's this far short of a whole cent is that cent, with some rounding error.
 const cent_tolerance = 1e-6
@@ -67,10 +67,13 @@ fn curve_of(ranked: [RateStep]) -> Curve {
 
 // Prices are rounded down, so that rounding never closes a stay that the solution sells.
 pub fn Market.bid_prices(edit self) -> BidPrices {
+  claim prices_rooms(result, @left)
+
+  values = @model.room_values()
   var bids: BidPrices = []
-  for night, values in @model.room_values() {
-    bids.push(List.filled_by(values.size, room_type => {
-      if @left[night][room_type] == 0 { none } else { some(whole_cents(values[room_type])) }
+  for night, rooms in @left {
+    bids.push(List.filled_by(rooms.size, room_type => {
+      if rooms[room_type] == 0 { none } else { some(whole_cents(values[night][room_type])) }
     }))
   }
 

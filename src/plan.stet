@@ -2,9 +2,9 @@
 // so what it proposes is checked here in whole numbers.
 import ./bookings
 import ./hotel { Booking, Forecast, Hotel, RoomGrid }
-import ./inventory { Hold, leaves, rooms_held, rooms_left }
+import ./inventory { Hold, has_room, leaves, rooms_held, rooms_left }
 import ./market { Market }
-import ./verdict { BidPrices, Verdict, decide, is_justified, is_quoted }
+import ./verdict { BidPrices, Verdict, decide, is_justified, is_quoted, prices_rooms }
 
 pub data Plan {
   booked: List<Hold>,  // For each booking.
@@ -23,6 +23,9 @@ pub fn make(hotel: Hotel) -> Plan {
   claim if succeeds {
     honors(result.booked, hotel.bookings) and leaves(hotel.rooms, result.booked, result.left)
   }
+
+  // A night has a bid price if, and only if, the bookings leave it a room.
+  claim if succeeds { prices_rooms(result.bids, result.left) }
 
   // A stay is open if, and only if, its revenue covers the bid prices of all its nights.
   claim if succeeds {
@@ -48,6 +51,18 @@ pub fn make(hotel: Hotel) -> Plan {
         forecast.stay,
         forecast.revenue,
       )
+    }
+  }
+
+  // No guest is offered a room that isn't there, or told that the hotel is full when it has one.
+  claim if succeeds {
+    every at, forecast in hotel.forecasts {
+      match result.verdicts[at] {
+        :open(offer) | :closed(offer) => has_room(result.left, forecast.stay, offer.room_type)
+        :full => every room_type in forecast.stay.room_type..hotel.room_types.size {
+          not has_room(result.left, forecast.stay, room_type)
+        }
+      }
     }
   }
 

@@ -1,5 +1,5 @@
 // Decides whether a stay is on sale, in whole cents, from the same bid prices that are printed.
-import ./demand { Cents }
+import ./demand { Cents, Rooms }
 import ./hotel { Stay }
 
 // For each night and room type, the least that a room should earn, or none if no room is left.
@@ -10,6 +10,14 @@ pub data Offer { room_type: Size, cost: Int }
 
 // The offer is the cheapest one. `full` means that there's none.
 pub type Verdict = open(Offer) | closed(Offer) | full
+
+// There's a price for each night and room type that has a room left, and for no other.
+pub spec fn prices_rooms(bids: [List<Cents?>], left: [List<Rooms>]) -> Bool {
+  bids.size == left.size and every night, rooms in left {
+    bids[night].size == rooms.size
+      and every room_type, count in rooms { (bids[night][room_type] is none) == (count == 0) }
+  }
+}
 
 pub spec fn is_free(bids: [List<Cents?>], stay: Stay, room_type: Int) -> Bool {
   every night in stay.arrival..stay.departure { bid_on(bids, night, room_type) is not none }
