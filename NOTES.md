@@ -6,7 +6,8 @@
 - **What if the existing bookings can't all be honored?** No plan is printed. The command names the
   first night on which they stop fitting, and exits with 1.
 - **May a booking be upgraded just to make room for new demand?** Taken as no. Bookings are
-  upgraded only where a type is oversold, so the rooms left are the ones that the hotel sees.
+  upgraded only where a type is oversold, so the rooms left are the ones that the hotel sees. Guests
+  who are moved up count against their new type, and so can oversell it in turn.
 - **Are the forecasts coarse enough for steps?** Each row gets its own steps, as the spec says, so
   rooms aren't pooled between rows. With many rows of under a guest each, that understates the bid
   prices and leaves cheap rates open. The owner may want to compare them with real results.
@@ -20,6 +21,9 @@
 5. A closed stay is allotted no rooms.
 6. Each further room for a stay is expected to earn no more than the one before, and never more
    than the stay pays.
+7. A night has a bid price only in the room types that have a room left, and a stay is full only if
+   no type, its own or better, has a room on all its nights.
+8. A booking is upgraded only past types that are sold out on one of its nights.
 
 ## Other rules
 - With a deviation, demand is a normal curve that's cut off at zero, and scaled back to its mean.

@@ -2,7 +2,7 @@ import random
 import ./demand { Rooms }
 import ./hotel { RoomGrid }
 import ./inventory
-import ./samples { can_honor, hotel_with, random_hotel, random_stay, stay }
+import ./samples { can_honor, hotel_with, is_vacant, oversell, random_hotel, random_stay, stay }
 
 fn rooms_given(take rooms: RoomGrid, take bookings: List<Booking>) -> RoomGrid {
   place(Hotel { ..hotel_with(rooms), bookings }).map(hold => hold.by_type)
@@ -18,6 +18,25 @@ test "bookings that fit keep their room type" {
 test "where a type is oversold, the shorter stay is upgraded, by as little as will do" {
   expect rooms_given(List.filled(3, [1, 1, 1]), [booked(stay(0, 3)), booked(stay(1, 1))])
     == [[1, 0, 0], [0, 1, 0]]
+}
+
+test "a guest who is moved up can oversell the next type in turn" {
+  bookings = [booked(stay(0, 2), 2), booked(stay(0, 1, 1))]
+  expect rooms_given(List.filled(2, [1, 1, 1]), bookings) == [[1, 1, 0], [0, 0, 1]]
+}
+
+test "a booking is upgraded only past types that are sold out on one of its nights" (seed: u32) {
+  var rng = random.new(seed)
+  (nights, types) = (1 + rng.below(14), 2 + rng.below(4))
+  var hotel = random_hotel(edit rng, nights, types, 4)
+  oversell(edit hotel, edit rng, rng.below(100))
+
+  holds = place(hotel)
+  left = inventory.rooms_left(hotel.rooms, holds) else panic("the bookings fit")
+  for hold in holds {
+    given = hold.by_type.find_last_where(rooms => rooms > 0) else panic("a booking has a room")
+    for passed in hold.stay.room_type..given { expect not is_vacant(left, hold.stay, passed) }
+  }
 }
 
 test "a free room of a lower type is no help" {

@@ -41,12 +41,9 @@ pub fn best_total(rooms: RoomGrid, guests: [Guest]) -> Int {
   guest = guests.first() else return 0
   var best = best_total(rooms, guests[1..])
   for room_type in guest.stay.room_type..rooms[0].size {
-    if rooms[guest.stay.arrival..guest.stay.departure].any(night => night[room_type] == 0) {
-      continue
-    }
+    if not is_vacant(rooms, guest.stay, room_type) { continue }
 
-    var rest = copy rooms
-    for night in guest.stay.arrival..guest.stay.departure { rest[night][room_type] -= 1 }
+    rest = without_room(rooms, guest.stay, room_type)
     best = max(best, guest.value + best_total(rest, guests[1..]))
   }
 
@@ -64,4 +61,27 @@ pub fn can_honor(rooms: RoomGrid, bookings: [Booking]) -> Bool {
 // A stay that exactly `rooms` guests will ask for.
 pub fn certain(wanted: Stay, revenue: Cents, rooms: Int = 1) -> Forecast {
   Forecast { stay: wanted, revenue, demand: Demand { mean: F64(rooms), deviation: 0.0 } }
+}
+
+// Books a room for each of `tries` stays that finds one free. Each may have asked for a lower type
+// than it found, so the lower types are oversold, and yet all the bookings can be honored.
+pub fn oversell(edit hotel: Hotel, edit rng: random.Rng, tries: Size) {
+  var left = copy hotel.rooms
+  for _ in 0..tries {
+    found = random_stay(edit rng, hotel)
+    if not is_vacant(left, found, found.room_type) { continue }
+
+    left = without_room(left, found, found.room_type)
+    asked = Stay { ..found, room_type: rng.below(found.room_type + 1) }
+    hotel.bookings.push(Booking { stay: asked, rooms: 1 })
+  }
+}
+
+pub fn is_vacant(rooms: RoomGrid, wanted: Stay, room_type: Size) -> Bool {
+  rooms[wanted.arrival..wanted.departure].all(night => night[room_type] > 0)
+}
+
+pub fn without_room(take rooms: RoomGrid, wanted: Stay, room_type: Size) -> RoomGrid {
+  for night in wanted.arrival..wanted.departure { rooms[night][room_type] -= 1 }
+  rooms
 }
