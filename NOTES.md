@@ -31,7 +31,9 @@
   its bid total is open.
 - A stay can be open with no rooms allotted, when a request is unlikely but would be worth taking.
 - Spare rooms are allotted to any step worth a cent, so an allotment can be well above the mean.
-- Of plans that earn the same, the one with fewer upgraded nights is preferred.
+- Of plans that earn the same, the one with fewer upgraded nights is preferred. A night counts once
+  for each type that the guest goes up. The search for the bookings' fewest stops after 100 more
+  solves, so a large hotel that's very tightly packed could get a few more than it needs.
 - If several full nights are only ever wanted together, just the sum of their bid prices is fixed,
   and one of them may carry it all. The same files always give the same answer.
 - Only nights that a booking or a forecast covers are planned. Out-of-service rows for other nights

@@ -9,16 +9,20 @@ pub data Overbooked { night: Size }
 
 // Returns a hold for each booking, in order.
 pub fn place(hotel: Hotel) -> List<Hold> {
-  if solved_model(hotel, hotel.rooms.size) is some(model) { return model.holds(hotel.bookings) }
+  var model = model_before(hotel, hotel.rooms.size)
+  if model.solve_with_fewest_upgrades() { return model.holds(hotel.bookings) }
 
   nights: List<Size> = List.filled_by(hotel.rooms.size, night => night)
-  fail Overbooked {
-    night: nights.partition_point(night => solved_model(hotel, night + 1) is not none),
-  }
+  fail Overbooked { night: nights.partition_point(night => fits_before(hotel, night + 1)) }
 }
 
-// Places the part of each booking that falls before the night `end`, if that can be done.
-fn solved_model(hotel: Hotel, end: Size) -> Model? {
+fn fits_before(hotel: Hotel, end: Size) -> Bool {
+  var model = model_before(hotel, end)
+  model.solve_in_whole_rooms()
+}
+
+// A model that has to place the part of each booking that falls before the night `end`.
+fn model_before(hotel: Hotel, end: Size) -> Model {
   var totals = Map<Stay, Int>()
   for booking in hotel.bookings {
     if booking.stay.arrival >= end { continue }
@@ -30,6 +34,5 @@ fn solved_model(hotel: Hotel, end: Size) -> Model? {
   var curves = Map<Stay, Curve>()
   for stay, rooms in totals { curves[stay] = Curve.between(F64(rooms), F64(rooms)) }
 
-  var model = Model.new(hotel.rooms, hotel.room_types.size, curves)
-  if model.solve_in_whole_rooms() { model } else { none }
+  Model.new(hotel.rooms, hotel.room_types.size, curves)
 }

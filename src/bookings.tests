@@ -2,7 +2,9 @@ import random
 import ./demand { Rooms }
 import ./hotel { RoomGrid }
 import ./inventory
-import ./samples { can_honor, hotel_with, is_vacant, oversell, random_hotel, random_stay, stay }
+import ./samples {
+  can_honor, hotel_with, is_vacant, oversell, random_hotel, random_stay, stay, without_room,
+}
 
 fn rooms_given(take rooms: RoomGrid, take bookings: List<Booking>) -> RoomGrid {
   place(Hotel { ..hotel_with(rooms), bookings }).map(hold => hold.by_type)
@@ -37,6 +39,47 @@ test "a booking is upgraded only past types that are sold out on one of its nigh
     given = hold.by_type.find_last_where(rooms => rooms > 0) else panic("a booking has a room")
     for passed in hold.stay.room_type..given { expect not is_vacant(left, hold.stay, passed) }
   }
+}
+
+test "one guest goes up two types, where rounding would move two guests for longer" {
+  rooms: RoomGrid = [[1, 1, 2], [1, 1, 2], [1, 2, 1], [2, 1, 1], [2, 1, 0]]
+  expect rooms_given(rooms, [booked(stay(0, 3)), booked(stay(2, 3)), booked(stay(0, 4, 1))])
+    == [[0, 0, 1], [1, 0, 0], [0, 1, 0]]
+}
+
+test "against trying every placing, none has fewer upgraded nights" (seed: u32) {
+  var rng = random.new(seed)
+  (nights, types) = (1 + rng.below(8), 2 + rng.below(3))
+  var hotel = random_hotel(edit rng, nights, types, 2)
+  oversell(edit hotel, edit rng, 16)
+
+  var upgraded = 0
+  for hold in place(hotel) {
+    for room_type, rooms in hold.by_type {
+      upgraded += rooms * upgraded_nights(hold.stay, room_type)
+    }
+  }
+
+  expect not fits_within(hotel.rooms, hotel.bookings, upgraded - 1)
+  expect fits_within(hotel.rooms, hotel.bookings, upgraded)
+}
+
+// A night counts once for each type that the guest goes up.
+fn upgraded_nights(asked: Stay, given: Size) -> Int { (given - asked.room_type) * asked.nights() }
+
+// Whether bookings of one room each can be placed with at most `limit` upgraded nights.
+fn fits_within(rooms: RoomGrid, bookings: [Booking], limit: Int) -> Bool {
+  if limit < 0 { return false }
+
+  asked = bookings.first()?.stay else return true
+  for given in asked.room_type..rooms[0].size {
+    if not is_vacant(rooms, asked, given) { continue }
+
+    rest = without_room(rooms, asked, given)
+    if fits_within(rest, bookings[1..], limit - upgraded_nights(asked, given)) { return true }
+  }
+
+  false
 }
 
 test "a free room of a lower type is no help" {

@@ -128,6 +128,11 @@ pub fn Model.solve_in_whole_rooms(edit self) -> Bool {
   whole.solve(edit @program, @placements.values())
 }
 
+// The same, for stays that earn nothing. It then looks for a solution with fewer upgraded nights.
+pub fn Model.solve_with_fewest_upgrades(edit self) -> Bool {
+  whole.solve_preferred(edit @program, @placements.values())
+}
+
 // Once the placements are whole, so are the sales.
 pub fn Model.rooms_sold(self, stay: Stay) -> Int { whole.value(@program, @sales_of(stay)) }
 

@@ -98,6 +98,10 @@ pub fn Program.reshape(edit self, variable: Size, take curve: Curve) {
 
 pub fn Program.value(self, variable: Size) -> F64 { @variables[variable].value }
 
+pub fn Program.total_preference(self) -> F64 {
+  @variables.sum(variable => variable.preference * variable.value)
+}
+
 // For a variable with no gain of its own, what the program would gain from each unit that it rose.
 pub fn Program.shadow_price(self, variable: Size) -> F64 { -@variables[variable].price }
 

@@ -4,6 +4,12 @@ import ./simplex { Curve, Program }
 
 const tolerance = 1e-6
 
+// A better whole solution is preferred by at least 1. This leaves room for the solver's noise.
+const least_improvement = 0.75
+
+// Finding the very best can take exponential time, so only this many more programs are solved.
+const max_tries = 100
+
 // Solves the program with a whole number for each of `variables`, which have to have one piece with
 // whole ends. It returns false only if there's no such solution. The one that it finds is the first
 // near the fractional best, and may not be the best in whole numbers.
@@ -16,15 +22,13 @@ pub fn solve(edit program: Program, variables: [Size]) -> Bool {
 // going through every combination of earlier roundings that have nothing to do with it.
 fn search(edit program: Program, variables: [Size], edit last_stuck: Size?) -> Bool {
   variable = variables
-      .filter(number => tolerance < fraction(program, number) < 1.0 - tolerance)
+      .filter(number => is_fractional(program, number))
       .max_by(number => (last_stuck == number, fraction(program, number)))
     else return true
 
-  below = program.value(variable).floor()
   curve = program.curve(variable)
-  piece = curve.pieces[0]
-  for (low, high) in [(below + 1.0, piece.end), (curve.start, below)] {
-    program.reshape(variable, Curve.between(low, high, piece.gain))
+  for rounded in roundings(program, variable) {
+    program.reshape(variable, rounded)
     if not program.maximize() {
       last_stuck = variable
     } else if search(edit program, variables, edit last_stuck) {
@@ -34,6 +38,51 @@ fn search(edit program: Program, variables: [Size], edit last_stuck: Size?) -> B
 
   program.reshape(variable, curve)
   false
+}
+
+// Like `solve`, for a program that has no gains and whose preferences are whole numbers. It goes on
+// to the whole solution that's most preferred, or the best that it finds in `max_tries`.
+pub fn solve_preferred(edit program: Program, variables: [Size]) -> Bool {
+  if not program.maximize() { return false }
+
+  var unrounded = copy program, last_stuck: Size? = none, tries = max_tries
+  if not search(edit program, variables, edit last_stuck) { return false }
+
+  improve(edit program, edit unrounded, variables, edit tries)
+  true
+}
+
+// Branch and bound. `trial` has been solved, and no rounding of it can be preferred to it.
+fn improve(edit best: Program, edit trial: Program, variables: [Size], edit tries: Int) {
+  if trial.total_preference() < best.total_preference() + least_improvement { return }
+
+  variable = variables.first_where(number => is_fractional(trial, number)) else {
+    best = copy trial
+    return
+  }
+
+  curve = trial.curve(variable)
+  for rounded in roundings(trial, variable) {
+    if tries == 0 { break }
+
+    tries -= 1
+    trial.reshape(variable, rounded)
+    if trial.maximize() { improve(edit best, edit trial, variables, edit tries) }
+  }
+
+  trial.reshape(variable, curve)
+}
+
+// The parts of a variable's range that lie above and below its fractional value.
+fn roundings(program: Program, variable: Size) -> List<Curve> {
+  below = program.value(variable).floor()
+  curve = program.curve(variable)
+  piece = curve.pieces[0]
+  [Curve.between(below + 1.0, piece.end, piece.gain), Curve.between(curve.start, below, piece.gain)]
+}
+
+fn is_fractional(program: Program, variable: Size) -> Bool {
+  tolerance < fraction(program, variable) < 1.0 - tolerance
 }
 
 fn fraction(program: Program, variable: Size) -> F64 { program.value(variable).floor_mod(1.0) }

@@ -4,12 +4,27 @@ import ./basis { Entry }
 fn add_triangle(edit program: Program, least: F64) -> List<Size> {
   var sides = List<Size>()
   for _ in 0..3 { sides.push(program.add(Curve.between(0.0, 1.0, 1.0))) }
+  limit_pairs(edit program, sides, least)
+  sides
+}
+
+// The same with preferences in place of gains. Only one side can be 1, and the `best` is worth
+// most.
+fn add_preferred_triangle(edit program: Program, best: Int) -> List<Size> {
+  var sides = List<Size>()
+  for at in 0..3 {
+    sides.push(program.add(Curve.between(0.0, 1.0), if at == best { 5.0 } else { 4.0 }))
+  }
+
+  limit_pairs(edit program, sides, 0.0)
+  sides
+}
+
+fn limit_pairs(edit program: Program, sides: [Size], least: F64) {
   for at in 0..3 {
     pair = [sides[at], sides[(at + 1) % 3]].map(index => Entry { index, value: 1.0 })
     _ = program.add_sum(pair, Curve.between(least, 1.0))
   }
-
-  sides
 }
 
 test "three halves become one whole" {
@@ -34,4 +49,19 @@ test "finds quickly that only fractions fit, however many other choices there ar
 
   expect program.maximize()
   expect not solve(edit program, sides)
+}
+
+test "the most preferred whole solution is found, whichever is rounded to first" {
+  var program = Program.new()
+  best = each(0..3)
+  sides = add_preferred_triangle(edit program, best)
+  expect solve_preferred(edit program, sides)
+  expect value(program, sides[best]) == 1
+}
+
+test "with too many roundings to compare, the search still ends with a whole solution" {
+  var program = Program.new(), sides = List<Size>()
+  for at in 0..60 { sides.append(add_preferred_triangle(edit program, at % 3)) }
+  expect solve_preferred(edit program, sides)
+  expect sides.sum(side => value(program, side)) == 60
 }
