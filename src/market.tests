@@ -36,3 +36,11 @@ test "the largest revenue is priced to the cent" {
   forecasts = [certain(stay(0, 1), demand.max_cents - 1, 2), certain(stay(1, 1), 7, 2)]
   expect bids_for([[1], [1]], forecasts) == [[demand.max_cents - 1], [7]]
 }
+
+test whole_cents {
+  100.0         => 100
+  100.5         => 100
+  100.999       => 100
+  100.999999999 => 101
+  -1e-9         => 0
+}
