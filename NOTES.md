@@ -11,6 +11,9 @@
 - **Are the forecasts coarse enough for steps?** Each row gets its own steps, as the spec says, so
   rooms aren't pooled between rows. With many rows of under a guest each, that understates the bid
   prices and leaves cheap rates open. The owner may want to compare them with real results.
+- **Should a stay be closed whenever it displaces more than it pays?** Taken as no, since the spec
+  goes by bid prices. If several full nights are only ever wanted together, just the sum of their
+  prices is fixed. One may carry it all, and leave another open at any rate (README.md has a case).
 - **Does one run cover the whole group?** Taken as one hotel a run, since hotels share no rooms.
 
 ## Rules that must always hold
@@ -24,6 +27,7 @@
 7. A night has a bid price only in the room types that have a room left, and a stay is full only if
    no type, its own or better, has a room on all its nights.
 8. A booking is upgraded only past types that are sold out on one of its nights.
+9. The bid prices solve the linear program, so none is above what one room fewer would lose.
 
 ## Other rules
 - With a deviation, demand is a normal curve that's cut off at zero, and scaled back to its mean.
@@ -34,8 +38,9 @@
 - Of plans that earn the same, the one with fewer upgraded nights is preferred. A night counts once
   for each type that the guest goes up. The search for the bookings' fewest stops after 100 more
   solves, so a large hotel that's very tightly packed could get a few more than it needs.
-- If several full nights are only ever wanted together, just the sum of their bid prices is fixed,
-  and one of them may carry it all. The same files always give the same answer.
+- Where several sets of bid prices solve the program, the one that's taken has the highest total.
+  The same files always give the same answer.
+- Of room types that cost a stay the same, it's priced as the lowest.
 - Only nights that a booking or a forecast covers are planned. Out-of-service rows for other nights
   are ignored, and those for the same night and type add up.
 - Bookings for the same stay add up. Two forecasts for the same stay and rate are refused.

@@ -26,8 +26,8 @@ are written as 2027-03-02.
 To weigh a stay that isn't forecast, add it with a demand of 0, so that it takes no rooms.
 
 ## What it prints
-- **Bid prices.** For each night and room type, what the last room left is expected to earn, and so
-  the least that a sale should. It's `full` if the bookings leave no room.
+- **Bid prices.** For each night and room type, the least that a sale should earn (see below). It's
+  `full` if the bookings leave no room.
 - **Stays.** `bid_total` adds up the stay's bid prices in `priced_as`, the cheapest room type, its
   own or better, that has a room on all its nights. The stay is `open` if its revenue covers that,
   `closed` if not, and `full` if there's no such type. `allotted` is the whole rooms held for it, and
@@ -36,12 +36,24 @@ To weigh a stay that isn't forecast, add it with a demand of 0, so that it takes
 - **The allotments' expected revenue,** and a ceiling that no allotments could beat. Any gap comes
   from rounding to whole rooms and cents.
 
-The steps value each forecast row by itself. If demand is split into many rows of less than a guest
-or so each, every step is a long shot, and the bid prices come out low.
-
 It exits with 1 if the bookings can't all be honored, with 2 for a mistake in a file or an option,
 and with 3 if it can't write its output. A year of 30,000 forecast rows takes under ten seconds, and
 one of 100,000 rows up to a minute.
+
+## What a bid price means
+The bid prices are the linear program's shadow prices, rounded down to a cent. So in that program,
+where rooms may be split:
+- A bid price is no more than the expected revenue that would be lost with one room fewer that
+  night. To within a cent, it's no less than what one more room would add.
+- A closed stay would displace more expected revenue than it pays.
+
+An open stay can do so too, since a night's price can be well below what its last room earns. Say
+that there's one room, and the only demand is a guest who is certain to want it for two nights at
+200 a night. The two prices add up to 400.00, but the first night carries it all. So a stay of the
+second night alone is open at 1.00, although selling it would lose the 400.
+
+The steps value each forecast row by itself. If demand is split into many rows of less than a guest
+or so each, every step is a long shot, and the bid prices come out low.
 
 ## How far to trust it
 **Proved,** of the plan before it's printed:

@@ -7,7 +7,7 @@ fn bids_for(rooms: RoomGrid, take forecasts: List<Forecast>) -> BidPrices {
   market.bid_prices()
 }
 
-test "a night is worth what its last room is expected to earn" {
+test "a night on its own is worth what its last room is expected to earn" {
   // The steps are 8647, 5940, 3233 and so on.
   forecast = Forecast { stay: stay(0, 1), revenue: 10_000, demand: Demand { mean: 2.0 } }
   expect bids_for([[2]], [forecast]) == [[5940]]

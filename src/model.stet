@@ -12,7 +12,7 @@ import ./simplex { Curve, Program }
 import ./whole
 
 // Whole numbers of rooms leave a price open between what the last room earns and what one more
-// would. Holding back this much of a room picks the first, which is what a sale gives up.
+// would. Holding back this much of every room picks the prices with the highest total.
 const sliver = 1e-4
 
 // The Maps and lists hold the numbers of the program's variables.
@@ -97,9 +97,8 @@ fn Model.add_night(edit self, changes: [List<Entry>]) {
 // Occupancy can't be negative anyway. A limit at zero could give an empty night a negative price.
 fn occupancy_up_to(rooms: F64) -> Curve { Curve.between(-1.0, rooms) }
 
-// Solves the program with fractions allowed, and returns what the last room of each type is worth
-// on each night. Selling nothing has to be allowed. Where there's no room, the number means
-// nothing.
+// Solves the program with fractions allowed, and returns the shadow price of each room type on each
+// night. Selling nothing has to be allowed. Where there's no room, the number means nothing.
 pub fn Model.room_values(edit self) -> List<List<F64>> {
   @hold_back(sliver)
   if not @program.maximize() { panic("selling nothing always fits") }
