@@ -106,6 +106,18 @@ fn stay_cells(hotel: Hotel, stay: Stay) -> List<Text> {
 
 // The rows are in the forecast's order, so that they can be set beside it.
 fn stays_table(hotel: Hotel, plan: Plan) -> Table {
+  // Each stay's row shows its own verdict and offer.
+  claim result.rows.size == hotel.forecasts.size
+  claim every at, row in result.rows {
+    (bid_total, priced_as, status) = (row[5], row[7], row[8])
+    match plan.verdicts[at] {
+      :open(offer) | :closed(offer) => bid_total == money(offer.cost)
+        and priced_as == hotel.room_types[offer.room_type]
+        and status == if plan.verdicts[at] is :open(_) { "open" } else { "closed" }
+      :full => bid_total == "" and priced_as == "" and status == "full"
+    }
+  }
+
   columns: List<(Text, Align)> = [
     ("rate", :left),
     ("revenue", :right),
