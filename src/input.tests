@@ -43,6 +43,20 @@ test "reads unsorted files, and lists only the nights that stays cover" {
   ]
 }
 
+test "rank alone orders the room types, and each keeps its own rooms" {
+  rooms = "room_type,rank,rooms\na,10,5\nb,-1,3\nc,9,8\n"
+  hotel = read_hotel(files_with("2027-03-01,1,c,flex,1,1,", rooms))
+  expect hotel.room_types == ["b", "c", "a"] and hotel.rooms == [[3, 8, 5]]
+  expect hotel.forecasts[0].stay.room_type == 1
+}
+
+test "rooms go out of service in their own type, even after a row that's ignored" {
+  text = "night,room_type,rooms\n2027-02-01,standard,4\n2027-03-02,suite,1\n2027-03-01,standard,2"
+  out_of_service = File { name: "out", text }
+  expect read_hotel(Files { ..files_with("2027-03-01,2,suite,a,1,1,"), out_of_service }).rooms
+    == [[8, 2], [10, 1]]
+}
+
 test "reads what a spreadsheet saves" {
   rooms = "\u{feff}Room_Type, Rank ,Rooms\r\n\"twin, sea view\", 1, 4\r\n,,\r\n"
   expect read_hotel(files_with("", rooms)).room_types == ["twin, sea view"]

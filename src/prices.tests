@@ -12,7 +12,8 @@ const noise = 0.01
 // A small hotel of up to five room types, with some bookings and more demand than rooms.
 fn busy_hotel(seed: u32) -> Hotel {
   var rng = random.new(seed)
-  (nights, types) = (1 + rng.below(5), 1 + rng.below(5))
+  nights = if rng.below(4) == 0 { 12 } else { 1 + rng.below(5) }
+  types = 1 + rng.below(5)
   var hotel = random_hotel(edit rng, nights, types, 3)
   oversell(edit hotel, edit rng, rng.below(4))
 
@@ -126,6 +127,18 @@ test "of the prices that solve the program, these have the highest total" (seed:
 
   bids = solved.bids.flat_map(night => night.filter_map(bid => bid))
   expect highest - F64(bids.size) - noise <= F64(bids.sum()) <= highest + noise
+}
+
+test "the expected revenue adds up the steps of the rooms that are allotted" (seed: u32) {
+  hotel = busy_hotel(seed)
+  solved = plan.make(hotel)
+  var total = 0
+  for at, forecast in hotel.forecasts {
+    steps = forecast.demand.steps(forecast.revenue, solved.allotments[at].rooms())
+    total += steps.sum(step => step.rooms * step.value)
+  }
+
+  expect solved.expected_revenue == total
 }
 
 test "each of four room types is priced by the last guest who gets one" {

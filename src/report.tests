@@ -41,6 +41,24 @@ test "the page has every table" {
     """
 }
 
+test "the page counts every upgraded room, and tells the revenue from its ceiling" {
+  hotel = Hotel {
+    ..hotel_with([[1, 1, 2]]),
+    room_types: ["twin", "deluxe", "suite"],
+    bookings: [Booking { stay: stay(0, 1), rooms: 4 }],
+  }
+
+  text = page(hotel, Plan { ..plan.make(hotel), expected_revenue: 100, revenue_ceiling: 250 })
+  expect text.starts_with("""
+    Stays on sale: 0 of 0
+    Booked rooms honored: 4, of which 3 upgraded
+    Expected revenue from the allotments: 1.00
+    No allotments could expect more than: 2.50
+
+    """)
+  expect text.ends_with("1970-01-01       1  twin           4  1 to deluxe, 2 to suite\n")
+}
+
 test "a spreadsheet has one table, and no cell that would run as a formula" {
   expect spreadsheet(:stays, sample(), plan.make(sample())) == """
     arrival,nights,room_type,rate,revenue,bid_total,margin,priced_as,status,allotted,upgrades
