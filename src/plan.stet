@@ -21,8 +21,12 @@ pub data Plan {
 pub fn make(hotel: Hotel) -> Plan {
   // Every booking has its rooms, and they exist.
   claim if succeeds {
-    honors(result.booked, hotel.bookings) and leaves(hotel.rooms, result.booked, result.left)
+    result.booked.size == hotel.bookings.size and every at, booking in hotel.bookings {
+      result.booked[at].stay == booking.stay and result.booked[at].by_type.sum() == booking.rooms
+    }
   }
+
+  claim if succeeds { leaves(hotel.rooms, result.booked, result.left) }
 
   // A night has a bid price if, and only if, the bookings leave it a room.
   claim if succeeds { prices_rooms(result.bids, result.left) }
@@ -66,7 +70,13 @@ pub fn make(hotel: Hotel) -> Plan {
     }
   }
 
-  claim if succeeds { follows(result.allotments, hotel.forecasts, result.verdicts) }
+  // Each allotment is for its forecast's own stay, and only an open one has rooms.
+  claim if succeeds {
+    result.allotments.size == hotel.forecasts.size and every at, forecast in hotel.forecasts {
+      hold = result.allotments[at]
+      hold.stay == forecast.stay and (result.verdicts[at] is :open(_) or hold.by_type.sum() == 0)
+    }
+  }
 
   // The allotments fit in the rooms left.
   claim if succeeds { leaves(result.left, result.allotments, result.spare) }
@@ -82,8 +92,12 @@ pub fn make(hotel: Hotel) -> Plan {
 
   // Nobody is in a lower room type than they asked for.
   claim if succeeds {
-    every hold in result.booked + result.allotments {
-      every room_type, rooms in hold.by_type { rooms == 0 or room_type >= hold.stay.room_type }
+    every at, booking in hotel.bookings { is_at_least(result.booked[at], booking.stay.room_type) }
+  }
+
+  claim if succeeds {
+    every at, forecast in hotel.forecasts {
+      is_at_least(result.allotments[at], forecast.stay.room_type)
     }
   }
 
@@ -104,6 +118,10 @@ pub fn make(hotel: Hotel) -> Plan {
   expected_revenue = market.expected_revenue(allotments)
   revenue_ceiling = market.revenue_ceiling(bids, verdicts)
   Plan { booked, left, bids, verdicts, allotments, spare, expected_revenue, revenue_ceiling }
+}
+
+spec fn is_at_least(hold: Hold, lowest_type: Int) -> Bool {
+  every room_type, rooms in hold.by_type { rooms == 0 or room_type >= lowest_type }
 }
 
 // Each booking has a hold for its own nights and number of rooms.
