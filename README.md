@@ -56,10 +56,19 @@ The steps value each forecast row by itself. If demand is split into many rows o
 or so each, every step is a long shot, and the bid prices come out low.
 
 ## How far to trust it
-**Proved,** of the plan before it's printed:
+**Proved,** of any plan that's made:
+- The rooms left are exactly those that the bookings don't hold. A night has a bid price in each
+  room type that has a room left, and in no other.
 - A stay is open if, and only if, its revenue covers the bid prices of all its nights, in one room
   type that's no lower than its own.
+- A stay is `full` if, and only if, no such type has a room left on all its nights. Otherwise
+  `priced_as` is the cheapest that has, or the lowest of those that tie, and `bid_total` is the sum
+  of its bid prices.
 - A forecast's steps fall, and none is worth more than the stay pays.
+
+These proofs take the amount of each bid price as given. They start from the hotel as it was read,
+and end at the plan, except that `status`, `priced_as` and `bid_total` are followed into the rows of
+the stays table. Writing an amount as text is only tested, and so is that a plan is made at all.
 
 **Checked on every run,** in whole numbers. It's proved that no plan is made without passing these
 checks, and one that failed would stop the program:
@@ -68,7 +77,13 @@ checks, and one that failed would stop the program:
 - Nobody is in a lower room type than they asked for.
 - Only open stays are allotted rooms.
 
-**Only tested:** reading the files and printing the plan; the chances behind the steps; that the bid
-prices, the expected revenue and its ceiling are right; that the allotments earn close to that
-ceiling; and that bookings are refused only when they can't fit. Small hotels are compared with
-trying every plan, and a year's printed tables are audited against the rules.
+**Only tested:**
+- The amounts of the bid prices, all that "What a bid price means" says of them, and the ceiling.
+  Small hotels of up to five room types are solved again by a separate, plain simplex method.
+- That bookings are refused only when they can't fit, and upgraded only past types that are sold
+  out, for the fewest nights. Small hotels are compared with trying every placing.
+- The expected revenue, and that the allotments earn close to the ceiling.
+- The chances behind the steps, reading the files and the rest of the printing.
+
+A year's printed tables are also audited against the rules, by a script that works out its own steps
+and finds that the prices and the allotments are within 0.01% of the best, in revenue.
