@@ -1,0 +1,41 @@
+#!/usr/bin/env python3
+"""Runs the built program on seasons in which every day has the same forecast, so that ties are everywhere."""
+import datetime
+import os
+import subprocess
+from decimal import Decimal
+
+FIRST_NIGHT = datetime.date(2027, 1, 1)
+
+# Each of these seasons takes a second or two.
+SECONDS_ALLOWED = 60
+
+
+def write_season(rooms, days, longest, price):
+    """The lowest type is in more demand than it has rooms, and the others in less."""
+    with open("rooms.csv", "w") as file:
+        print("room_type,rank,rooms", file=file)
+        for rank, count in enumerate(rooms):
+            print(f"type {rank},{rank},{count}", file=file)
+
+    with open("forecast.csv", "w") as file:
+        print("arrival,nights,room_type,rate,price,demand,deviation", file=file)
+        for day in range(days):
+            arrival = FIRST_NIGHT + datetime.timedelta(day)
+            for nights in range(1, longest + 1):
+                for rank, count in enumerate(rooms):
+                    demand = count * (0.84 if rank else 1.8) / sum(range(longest + 1))
+                    nightly = price * (5 + 2 * rank) // 5
+                    print(f"{arrival},{nights},type {rank},flex,{nightly},{demand:.3f},{demand**0.5:.2f}", file=file)
+
+
+def expect_plan(**season):
+    print(season, flush=True)
+    write_season(**season)
+    command = [os.environ["PROGRAM"], "rooms.csv", "forecast.csv"]
+    page = subprocess.check_output(command, text=True, timeout=SECONDS_ALLOWED)
+    revenue, ceiling = (Decimal(line.split()[-1]) for line in page.splitlines()[2:4])
+    assert Decimal("0.999") * ceiling <= revenue <= ceiling, (revenue, ceiling)
+
+
+expect_plan(rooms=[10, 6, 3], days=120, longest=14, price=100)
