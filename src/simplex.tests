@@ -99,3 +99,24 @@ test "random programs are solved, and again after each change" (seed: u32) {
     program.reshape(Size(rng.below(program.variables.size)), random_curve(edit rng))
   }
 }
+
+// Each night has one room, and a guest of its own who is turned away, so that guest's gain is its
+// exact price. As in a hotel, a night's occupancy is worked out from the night before's.
+test "however many nights are chained, a price's rounding error is well within a tie" (seed: u32) {
+  var rng = random.new(seed), program = Program.new()
+  largest = F64(Int(10).pow(rng.below(13)))
+  var nights = List<(Size, F64)>(), last_night = List<(Size, F64)>()
+  for _ in 0..=rng.below(1000) {
+    gain = largest * (0.5 + 0.5 * rng.float())
+    sold = program.add(Curve.between(0.0, 2.0, gain))
+    occupancy = program.add_sum(terms(last_night + [(sold, 1.0)]), Curve.between(-1.0, 1.0))
+    nights.push((occupancy, gain))
+    last_night = [(occupancy, 1.0), (sold, -1.0)]
+  }
+
+  expect program.maximize()
+  program.drop_preferences()
+  for (occupancy, gain) in nights {
+    expect (program.shadow_price(occupancy) - gain).abs() <= largest * tie_share / 10.0
+  }
+}
