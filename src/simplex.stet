@@ -149,12 +149,14 @@ fn Program.solve(edit self) -> Bool {
 fn Program.refresh(edit self, tie: F64) {
   @basis = Basis.factor(@columns, edit @basics)
 
-  var duals = @basics.map(basic => @variables[basic].gain(@variables[basic].at))
-  @basis.solve_transposed(edit duals)
+  // A row's price may add up a whole year of gains, and lose more than a tie to rounding. So each
+  // is found in two parts: a whole number, whose sums are exact, and the little that's left over.
+  whole = @row_prices(List.filled(@rows.size, 0.0)).map(price => price.round())
+  rest = @row_prices(whole)
 
   var values = List.filled(@rows.size, 0.0)
   for number, edit variable in @variables {
-    variable.price = @columns[number].sum(entry => entry.value * duals[entry.index])
+    variable.price = cost_at(whole, @columns[number]) + cost_at(rest, @columns[number])
     if variable.is_basic { continue }
 
     variable.settle(tie)
@@ -163,6 +165,21 @@ fn Program.refresh(edit self, tie: F64) {
 
   @basis.solve(edit values)
   for row, basic in @basics { @variables[basic].value = values[row] }
+}
+
+// What has to be added to each row's price in `so_far`, for every basic variable to break even.
+fn Program.row_prices(self, so_far: [F64]) -> List<F64> {
+  var prices = @basics.map(basic => {
+    variable = @variables[basic]
+    variable.gain(variable.at) - cost_at(so_far, @columns[basic])
+  })
+
+  @basis.solve_transposed(edit prices)
+  prices
+}
+
+fn cost_at(row_prices: [F64], column: [Entry]) -> F64 {
+  column.sum(entry => entry.value * row_prices[entry.index])
 }
 
 // The row whose basic variable is furthest out of its piece, by the steepest-edge measure.
