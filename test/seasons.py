@@ -39,3 +39,4 @@ def expect_plan(**season):
 
 
 expect_plan(rooms=[10, 6, 3], days=120, longest=14, price=100)
+expect_plan(rooms=[19, 5, 3], days=136, longest=10, price=20_000_000)
