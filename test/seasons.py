@@ -2,6 +2,7 @@
 """Runs the built program on seasons in which every day has the same forecast, so that ties are everywhere."""
 import datetime
 import os
+import random
 import subprocess
 from decimal import Decimal
 
@@ -40,3 +41,11 @@ def expect_plan(**season):
 
 expect_plan(rooms=[10, 6, 3], days=120, longest=14, price=100)
 expect_plan(rooms=[19, 5, 3], days=136, longest=10, price=20_000_000)
+
+# Whatever the currency, up to the dearest stay that's accepted, a season gets its plan.
+rng = random.Random(1)
+for digits in range(9):
+    for _ in range(2):
+        rooms = sorted((rng.randint(1, 20) for _ in range(3)), reverse=True)
+        price = rng.randint(1, 5) * 10**digits
+        expect_plan(rooms=rooms, days=rng.randint(120, 160), longest=rng.randint(7, 11), price=price)
