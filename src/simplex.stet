@@ -11,7 +11,7 @@ const tolerance = 1e-7
 // These two are shares of the largest gain: the weight of one unit of preference, and the
 // difference below which two gains count as equal.
 const preference_share = 1e-9
-const tie_share = 1e-13
+const tie_share = 1e-14
 
 const pivots_between_refreshes = 100
 
@@ -53,6 +53,15 @@ fn Variable.settle(edit self, tie: F64) {
   while @at < @curve.pieces.size and @gain(@at) > @price + tie { @at += 1 }
   while @at > 0 and @gain(@at - 1) < @price - tie { @at -= 1 }
   @value = @curve.corner(@at)
+}
+
+// If a variable that isn't basic would do about as well at the next corner, favors the one it's at.
+fn Variable.anchor(edit self, margin: F64) {
+  if @at < @curve.pieces.size and @gain(@at) > @price - margin {
+    @nudge -= margin
+  } else if @at > 0 and @gain(@at - 1) < @price + margin {
+    @nudge += margin
+  }
 }
 
 // Each row says that its entries, times their variables, add up to zero.
@@ -119,10 +128,18 @@ pub fn Program.maximize(edit self) -> Bool {
 
 // After `maximize`, takes the tie-breaks out of the shadow prices.
 pub fn Program.drop_preferences(edit self) {
-  for edit variable in @variables { variable.nudge = 0.0 }
+  @clear_nudges()
   if not @solve() {
     panic("the ranges haven't changed, so the last solution still fits")
   }
+
+  // Solving broke ties of its own. This takes those out too, and moves no variable.
+  @clear_nudges()
+  @refresh(tie: F64.infinity())
+}
+
+fn Program.clear_nudges(edit self) {
+  for edit variable in @variables { variable.nudge = 0.0 }
 }
 
 fn Program.largest_gain(self) -> F64 {
@@ -134,8 +151,15 @@ fn Program.largest_gain(self) -> F64 {
 // Either answer is only given straight after a refresh, so rounding error can't build up in it.
 fn Program.solve(edit self) -> Bool {
   tie = @largest_gain() * tie_share
+  var rng = random.new(1)
   loop {
     @refresh(tie)
+
+    // A pivot on a tie moves no price, and such pivots can go on without end.
+    for edit variable in @variables {
+      if not variable.is_basic { variable.anchor(tie * (1.0 + rng.float())) }
+    }
+
     for pivots in 0..pivots_between_refreshes {
       row = @worst_row()
       if row is some(worst) and @repair(worst) { continue }
