@@ -65,6 +65,14 @@ test "a wrong file or option exits with 2" with scenarios {
   })
 }
 
+test "a second file of bookings doesn't take the place of the first" with scenarios {
+  with_tool(() => {
+    write_file("groups", "arrival,nights,room_type,rooms\n2027-03-01,1,suite,1\n")
+    page = run_command("rooms forecast --bookings booked --bookings groups").stdout
+    expect page.lines()[1] == "Booked rooms honored: 3, of which 0 upgraded"
+  })
+}
+
 test "a reader that goes away ends the tool with 141" with scenarios {
   with_tool(() => {
     process = start_command("rooms forecast")
