@@ -73,6 +73,28 @@ test "a second file of bookings doesn't take the place of the first" with scenar
   })
 }
 
+test "every room in every file that's named is kept off sale" with scenarios {
+  (booking_files, repair_files) = (each(0..=3), each(0..=3))
+  with_tool(() => {
+    write_file("rooms", "room_type,rank,rooms\nstandard,1,100\nsuite,2,1\n")
+    var command = "rooms forecast --csv nights", rooms_in_service = 100, rooms_booked = 0
+    for n in 1..=booking_files {
+      write_file("booked{n}", "arrival,nights,room_type,rooms\n2027-03-01,1,standard,{n}\n")
+      command.add(" --bookings booked{n}")
+      rooms_booked += n
+    }
+
+    for n in 1..=repair_files {
+      write_file("repairs{n}", "night,room_type,rooms\n2027-03-01,standard,{10 * n}\n")
+      command.add(" --out-of-service repairs{n}")
+      rooms_in_service -= 10 * n
+    }
+
+    counts = "{rooms_in_service},{rooms_booked},{rooms_in_service - rooms_booked}"
+    expect run_command(command).stdout.lines()[1] == "2027-03-01,Mon,standard,{counts},1,0.00"
+  })
+}
+
 test "a reader that goes away ends the tool with 141" with scenarios {
   with_tool(() => {
     process = start_command("rooms forecast")
