@@ -23,6 +23,8 @@ are written as 2027-03-02.
 | `--bookings` | arrival, nights, room_type, rooms | What's already sold. |
 | `--out-of-service` | night, room_type, rooms | Rooms that can't be used that night. |
 
+`--bookings` and `--out-of-service` can be repeated, and the rooms in all their files add up.
+
 To weigh a stay that isn't forecast, add it with a demand of 0, so that it takes no rooms.
 
 ## What it prints

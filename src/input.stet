@@ -7,7 +7,12 @@ import ./hotel { Booking, Forecast, Hotel, RoomGrid, Stay }
 // The name is for messages.
 pub data File { name: Text, text: Text }
 
-pub data Files { rooms: File, forecast: File, bookings: File? = none, out_of_service: File? = none }
+pub data Files {
+  rooms: File,
+  forecast: File,
+  bookings: List<File> = [],
+  out_of_service: List<File> = [],
+}
 
 pub data Mistake { file: Text, line: Int, message: Text }
 
@@ -44,7 +49,8 @@ fn Place.mistake(self, take message: Text) -> Mistake {
 
 pub fn read_hotel(files: Files) -> Hotel {
   types = read_types(files.rooms)
-  booking_rows = if files.bookings is some(file) { read_rows<BookingRow>(file) } else { [] }
+  var booking_rows = List<(Place, BookingRow)>()
+  for file in files.bookings { booking_rows.append(read_rows<BookingRow>(file)) }
   forecast_rows = read_rows<ForecastRow>(files.forecast)
 
   var nights = Set<Date>()
@@ -57,7 +63,7 @@ pub fn read_hotel(files: Files) -> Hotel {
     rooms: List.filled(nights.size, types.map(row => row.rooms)),
   }
 
-  if files.out_of_service is some(file) { take_out_of_service(edit hotel, file) }
+  for file in files.out_of_service { take_out_of_service(edit hotel, file) }
 
   for (place, row) in booking_rows {
     stay = stay_of(hotel, place, row.arrival, row.nights, row.room_type)

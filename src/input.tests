@@ -18,14 +18,15 @@ fn complaint(files: Files) -> Text {
 test "reads unsorted files, and lists only the nights that stays cover" {
   hotel = read_hotel(Files {
     ..files_with("9999-12-31,1,suite,flex,300,0.5,\n2028-02-28,3,standard,saver,80.25,4,1.5\n"),
-    bookings: File {
-      name: "b",
-      text: "guest,arrival,nights,room_type,rooms\nAnn,2028-02-27,2,suite,1",
-    },
-    out_of_service: File {
-      name: "o",
-      text: "night,room_type,rooms\n2028-02-29,standard,3\n2028-02-29,standard,1\n2030-01-01,suite,1",
-    },
+    bookings: [
+      File { name: "b", text: "guest,arrival,nights,room_type,rooms\nAnn,2028-02-27,2,suite,1" },
+    ],
+    out_of_service: [
+      File {
+        name: "o",
+        text: "night,room_type,rooms\n2028-02-29,standard,3\n2028-02-29,standard,1\n2030-01-01,suite,1",
+      },
+    ],
   })
 
   expect hotel.room_types == ["standard", "suite"]
@@ -52,7 +53,7 @@ test "rank alone orders the room types, and each keeps its own rooms" {
 
 test "rooms go out of service in their own type, even after a row that's ignored" {
   text = "night,room_type,rooms\n2027-02-01,standard,4\n2027-03-02,suite,1\n2027-03-01,standard,2"
-  out_of_service = File { name: "out", text }
+  out_of_service: List<File> = [File { name: "out", text }]
   expect read_hotel(Files { ..files_with("2027-03-01,2,suite,a,1,1,"), out_of_service }).rooms
     == [[8, 2], [10, 1]]
 }
@@ -90,7 +91,9 @@ test rooms_complaint {
 }
 
 test "no more rooms can be out of service than there are" {
-  out_of_service = File { name: "out", text: "night,room_type,rooms\n2027-03-01,suite,3" }
+  out_of_service: List<File> = [
+    File { name: "out", text: "night,room_type,rooms\n2027-03-01,suite,3" },
+  ]
   expect complaint(Files { ..files_with("2027-03-01,1,suite,a,1,1,"), out_of_service })
     == "out:2: more rooms are out of service than the hotel has"
 }

@@ -10,11 +10,11 @@ import ./report { Section }
 // Prints what each hotel night is worth, and which stays to keep on sale. Each file is CSV, with
 // the columns that are listed below.
 data Options {
-  rooms: cli.File,            // room_type, rank, rooms (a higher rank is a better room)
-  forecast: cli.File,         // arrival, nights, room_type, rate, price, demand, deviation
-  bookings: cli.File?,        // arrival, nights, room_type, rooms
-  out_of_service: cli.File?,  // night, room_type, rooms
-  section: Section?,          // print just this table, as CSV
+  rooms: cli.File,                 // room_type, rank, rooms (a higher rank is a better room)
+  forecast: cli.File,              // arrival, nights, room_type, rate, price, demand, deviation
+  bookings: List<cli.File>,        // arrival, nights, room_type, rooms
+  out_of_service: List<cli.File>,  // night, room_type, rooms
+  section: Section?,               // print just this table, as CSV
 }
 
 Options is cli.Cli { rooms as "ROOMS", forecast as "FORECAST", section as "--csv" }

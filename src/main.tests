@@ -114,7 +114,7 @@ test "a damaged file is refused or solved, and never crashes or hangs" (
   if new_byte is some(byte) { damaged[index] = byte } else { damaged.truncate(index) }
 
   named = texts.map(text => input.File { name: "file", text: text.utf8_lossy() })
-  files = Files { rooms: named[0], forecast: named[1], bookings: named[2] }
+  files = Files { rooms: named[0], forecast: named[1], bookings: [named[2]] }
   _ = tasks.isolated(limits: tasks.Limits { cpu: :total(5s), memory: 1 << 28 }, () => {
     hotel = input.read_hotel(files) catch _ { return 0 }
     report.page(hotel, plan.make(hotel) catch _ { return 0 }).size
