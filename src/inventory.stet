@@ -30,6 +30,13 @@ pub spec fn leaves(rooms: [List<Rooms>], holds: [Hold], left: [List<Rooms>]) -> 
   }
 }
 
+// The hotel has each of the hold's nights and room types, so `leaves` counts all of its rooms.
+pub spec fn is_in_hotel(rooms: [List<Rooms>], hold: Hold) -> Bool {
+  every night in hold.stay.arrival..hold.stay.departure {
+    night < rooms.size and hold.by_type.size == rooms[night].size
+  }
+}
+
 // A room of this type is left on each of the stay's nights.
 pub spec fn has_room(left: [List<Rooms>], stay: Stay, room_type: Int) -> Bool {
   every night in stay.arrival..stay.departure {
@@ -40,6 +47,9 @@ pub spec fn has_room(left: [List<Rooms>], stay: Stay, room_type: Int) -> Bool {
 // Returns the rooms that the holds leave, or none if they'd take more than there are.
 pub fn rooms_left(rooms: RoomGrid, holds: [Hold]) -> RoomGrid? {
   claim if result is some(left) { leaves(rooms, holds, left) }
+  claim if result is not none {
+    every hold in holds { is_in_hotel(rooms, hold) }
+  }
 
   var left = copy rooms
   for hold in holds {
@@ -50,7 +60,9 @@ pub fn rooms_left(rooms: RoomGrid, holds: [Hold]) -> RoomGrid? {
 }
 
 fn deduct(edit left: RoomGrid, hold: Hold) -> Bool {
-  claim if result { leaves(old left, [hold], left) }
+  claim if result {
+    leaves(old left, [hold], left) and is_in_hotel(old left, hold)
+  }
 
   for night in hold.stay.arrival..hold.stay.departure {
     if left[night].size != hold.by_type.size { panic("a hold has a count for each room type") }

@@ -2,7 +2,7 @@
 // so what it proposes is checked here in whole numbers.
 import ./bookings
 import ./hotel { Booking, Forecast, Hotel, RoomGrid }
-import ./inventory { Hold, has_room, leaves, rooms_held, rooms_left }
+import ./inventory { Hold, has_room, is_in_hotel, leaves, rooms_held, rooms_left }
 import ./market { Market }
 import ./verdict { BidPrices, Verdict, decide, is_justified, is_quoted, prices_rooms }
 
@@ -88,6 +88,15 @@ pub fn make(hotel: Hotel) -> Plan {
         rooms_held(result.booked + result.allotments, night, room_type) <= total
       }
     }
+  }
+
+  // Nobody is given a night or a room type that the hotel doesn't have.
+  claim if succeeds {
+    every hold in result.booked { is_in_hotel(hotel.rooms, hold) }
+  }
+
+  claim if succeeds {
+    every hold in result.allotments { is_in_hotel(hotel.rooms, hold) }
   }
 
   // Nobody is in a lower room type than they asked for.
