@@ -7,13 +7,20 @@
   first night on which they stop fitting, and exits with 1.
 - **May a booking be upgraded just to make room for new demand?** Taken as no. Bookings are
   upgraded only where a type is oversold, so the rooms left are the ones that the hotel sees. Guests
-  who are moved up count against their new type, and so can oversell it in turn.
+  who are moved up count against their new type, and so can oversell it in turn. The cost: with one
+  standard room that's booked on Tuesday, and one suite that's booked on Monday, a stay of both
+  nights is `full` at any price, though moving Tuesday's guest up would make room for it.
 - **Are the forecasts coarse enough for steps?** Each row gets its own steps, as the spec says, so
   rooms aren't pooled between rows. With many rows of under a guest each, that understates the bid
-  prices and leaves cheap rates open. The owner may want to compare them with real results.
+  prices and leaves cheap rates open. In README.md's case, the plan gives every room to guests at 50
+  when it could fill them at 200. The alternative is to pool the rows that compete for a night.
 - **Should a stay be closed whenever it displaces more than it pays?** Taken as no, since the spec
   goes by bid prices. If several full nights are only ever wanted together, just the sum of their
   prices is fixed. One may carry it all, and leave another open at any rate (README.md has a case).
+  The alternatives are to spread such a sum evenly, or to solve again for each stay, which is slow.
+- **Must the bookings have the very fewest upgrades?** Taken as no, since finding them can take
+  exponential time. The search stops after 100 more solves. A six-room hotel with the same awkward
+  week all year got 359 upgraded nights, where 312 would do.
 - **Does one run cover the whole group?** Taken as one hotel a run, since hotels share no rooms.
 
 ## Rules that must always hold
@@ -34,16 +41,17 @@
 - Steps are rounded to the nearest cent, and bid prices down to a cent. A stay whose revenue equals
   its bid total is open.
 - A stay can be open with no rooms allotted, when a request is unlikely but would be worth taking.
+- With whole rooms, a stay can be closed although the allotments leave a room spare on its nights.
 - Spare rooms are allotted to any step worth a cent, so an allotment can be well above the mean.
 - Of plans that earn the same, the one with fewer upgraded nights is preferred. A night counts once
-  for each type that the guest goes up. The search for the bookings' fewest stops after 100 more
-  solves, so a large hotel that's very tightly packed could get a few more than it needs.
+  for each type that the guest goes up.
 - Where several sets of bid prices solve the program, the one that's taken has the highest total.
-  The same files always give the same answer.
+  Among those that tie, the choice is arbitrary, but the same files always give the same answer.
 - Of room types that cost a stay the same, it's priced as the lowest.
 - Only nights that a booking or a forecast covers are planned. Out-of-service rows for other nights
   are ignored, and those for the same night and type add up.
-- Bookings for the same stay add up. Two forecasts for the same stay and rate are refused.
+- Bookings for the same stay add up, even if one file is named twice. Two forecasts for the same
+  stay and rate are refused.
 - To keep the arithmetic accurate, a count of rooms, a demand or a deviation is at most 1,000,000,
   and one room's revenue for a stay at most 10,000,000,000.
 - In CSV output, a name that a spreadsheet would run as a formula gets a ' before it.

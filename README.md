@@ -13,8 +13,8 @@ at 85 stay on sale, while Tuesday alone at 150 is closed. For one table as CSV, 
 `--csv stays` or `--csv upgrades`.
 
 ## What it reads
-Each file is CSV with a header. Every column below has to be there, and others are ignored. Dates
-are written as 2027-03-02.
+Each file is CSV with a header. Every column below has to be there, and others are ignored, but no
+two may have the same name. Dates are written as 2027-03-02.
 
 | File | Columns | |
 |-|-|-|
@@ -39,8 +39,11 @@ To weigh a stay that isn't forecast, add it with a demand of 0, so that it takes
   from rounding to whole rooms and cents.
 
 It exits with 1 if the bookings can't all be honored, with 2 for a mistake in a file or an option,
-and with 3 if it can't write its output. A year of 30,000 forecast rows takes under ten seconds, and
-one of 100,000 rows up to a minute.
+and with 3 if it can't write its output.
+
+A year of 30,000 forecast rows, with four room types and stays of up to a week, takes about five
+seconds. With eight types, or stays of a fortnight, it takes from a few seconds to several minutes.
+It can take longer still if many types are so oversold that half of the bookings need an upgrade.
 
 ## What a bid price means
 The bid prices are the linear program's shadow prices, rounded down to a cent. So in that program,
@@ -55,7 +58,9 @@ that there's one room, and the only demand is a guest who is certain to want it 
 second night alone is open at 1.00, although selling it would lose the 400.
 
 The steps value each forecast row by itself. If demand is split into many rows of less than a guest
-or so each, every step is a long shot, and the bid prices come out low.
+or so each, every step is a long shot, and the bid prices come out low. With 10 rooms, and 20 guests
+expected at 200, one row gives a bid price of 199.00. A hundred rows of 0.2 guests leave a rate of
+50 open, and allot it all ten rooms.
 
 ## How far to trust it
 **Proved,** of any plan that's made:
@@ -74,7 +79,7 @@ the stays table. Writing an amount as text is only tested, and so is that a plan
 
 **Checked on every run,** in whole numbers. It's proved that no plan is made without passing these
 checks, and one that failed would stop the program:
-- Every existing booking has its rooms on all its nights.
+- Every existing booking has its rooms on all its nights, in types that the hotel has.
 - The allotments fit in the rooms left on every night, so no room is promised twice.
 - Nobody is in a lower room type than they asked for.
 - Only open stays are allotted rooms.
@@ -83,7 +88,9 @@ checks, and one that failed would stop the program:
 - The amounts of the bid prices, all that "What a bid price means" says of them, and the ceiling.
   Small hotels of up to five room types are solved again by a separate, plain simplex method.
 - That bookings are refused only when they can't fit, and upgraded only past types that are sold
-  out, for the fewest nights. Small hotels are compared with trying every placing.
+  out. In small hotels over a week, trying every placing finds none with fewer upgraded nights. Over
+  many tight weeks there can be more than are needed.
+- That the solver finishes. It's run on seasons that are full of ties, at every size of price.
 - The expected revenue, and that the allotments earn close to the ceiling.
 - The chances behind the steps, reading the files and the rest of the printing.
 
