@@ -27,12 +27,45 @@ fn busy_hotel(seed: u32) -> Hotel {
     hotel.forecasts.push(Forecast { stay: wanted, revenue, demand })
   }
 
+  // Some stays have further rows at the same price.
+  for _ in 0..rng.below(4) {
+    deviation: F64? = if rng.below(4) == 0 { none } else { F64(rng.below(4) / 3) }
+    demand = Demand { mean: F64(rng.below(4)) / 2.0, deviation }
+    hotel.forecasts.push(Forecast { ..hotel.forecasts[rng.below(hotel.forecasts.size)], demand })
+  }
+
   hotel
 }
 
-// Every step of every forecast, whether or not there could be a room for it.
+// One forecast for all the guests who want a stay at one price, and the rows that it stands for.
+data Pooled { forecast: Forecast, rows: List<Int> }
+
+fn pooled(hotel: Hotel) -> List<Pooled> {
+  var pools = List<Pooled>()
+  for at, first in hotel.forecasts {
+    rows = List.filled_by(hotel.forecasts.size, row => Int(row)).filter(row => {
+      other = hotel.forecasts[row]
+      other.stay == first.stay and other.revenue == first.revenue and other.demand.mean > 0.0
+    })
+
+    if rows.first() != at { continue }
+
+    parts = rows.map(row => hotel.forecasts[row].demand)
+    variance = parts.sum(part => part.deviation.map(spread => spread * spread) else part.mean)
+    demand = Demand {
+      mean: parts.sum(part => part.mean),
+      deviation: if parts.all(part => part.deviation is none) { none } else { variance.sqrt() },
+    }
+
+    pools.push(Pooled { forecast: Forecast { ..first, demand }, rows })
+  }
+
+  pools
+}
+
+// Every step of every pool, whether or not there could be a room for it.
 fn parties_of(hotel: Hotel) -> List<Party> {
-  hotel.forecasts.flat_map(forecast => {
+  pooled(hotel).map(pool => pool.forecast).flat_map(forecast => {
     forecast.demand.steps(forecast.revenue, 100).map(step => {
       Party { stay: forecast.stay, rooms: step.rooms, value: step.value }
     })
@@ -133,12 +166,65 @@ test "the expected revenue adds up the steps of the rooms that are allotted" (se
   hotel = busy_hotel(seed)
   solved = plan.make(hotel)
   var total = 0
-  for at, forecast in hotel.forecasts {
-    steps = forecast.demand.steps(forecast.revenue, solved.allotments[at].rooms())
+  for pool in pooled(hotel) {
+    rooms = pool.rows.sum(row => solved.allotments[row].rooms())
+    steps = pool.forecast.demand.steps(pool.forecast.revenue, rooms)
     total += steps.sum(step => step.rooms * step.value)
   }
 
   expect solved.expected_revenue == total
+}
+
+test "however the Poisson rows are split and ordered, the bid prices stay the same" (seed: u32) {
+  var rng = random.new(seed), hotel = busy_hotel(seed), parts = List<Forecast>()
+  for edit forecast in hotel.forecasts {
+    if rng.below(2) == 0 {
+      parts.push(forecast)
+      continue
+    }
+
+    var hundredths = rng.below(800)
+    forecast.demand = Demand { mean: F64(hundredths) / 100.0 }
+    while hundredths > 0 {
+      part = 1 + rng.below(hundredths)
+      parts.push(Forecast { ..forecast, demand: Demand { mean: F64(part) / 100.0 } })
+      hundredths -= part
+    }
+  }
+
+  // New rows could change which of two equally good plans is found, so the old stays come first.
+  rng.shuffle(edit parts)
+  stays = hotel.forecasts.map(forecast => certain(forecast.stay, 0, 0))
+  expect plan.make(Hotel { ..hotel, forecasts: stays + parts }).bids == plan.make(hotel).bids
+}
+
+test "a pool's rooms go to its rows by their demand, and the rest by largest remainder" (
+  seed: u32,
+) {
+  var rng = random.new(seed)
+  rooms = 1 + rng.below(12)
+  var tenths = List<Int>()
+  for _ in 0..=rng.below(6) { tenths.push(rng.below(10)) }
+
+  // A deviation this wide gives a step to every room.
+  forecasts = tenths.map(guests => {
+    demand = Demand { mean: F64(guests) / 10.0, deviation: 50.0 }
+    Forecast { stay: stay(0, 1), revenue: 1_000_000, demand }
+  })
+
+  var expected = List.filled(tenths.size, 0)
+  if tenths.sum() > 0 {
+    // Each room goes to the first of the rows that are furthest short of their share.
+    for _ in 0..rooms {
+      shortfalls =
+        List.filled_by(tenths.size, row => { tenths[row] * rooms - expected[row] * tenths.sum() })
+
+      expected[shortfalls.find_where(short => short == shortfalls.max()) else panic("one is")] += 1
+    }
+  }
+
+  solved = plan.make(Hotel { ..hotel_with([[rooms]]), forecasts })
+  expect solved.allotments.map(hold => hold.rooms()) == expected
 }
 
 test "each of four room types is priced by the last guest who gets one" {
