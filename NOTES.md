@@ -10,10 +10,6 @@
   who are moved up count against their new type, and so can oversell it in turn. The cost: with one
   standard room that's booked on Tuesday, and one suite that's booked on Monday, a stay of both
   nights is `full` at any price, though moving Tuesday's guest up would make room for it.
-- **Are the forecasts coarse enough for steps?** Each row gets its own steps, as the spec says, so
-  rooms aren't pooled between rows. With many rows of under a guest each, that understates the bid
-  prices and leaves cheap rates open. In README.md's case, the plan gives every room to guests at 50
-  when it could fill them at 200. The alternative is to pool the rows that compete for a night.
 - **Should a stay be closed whenever it displaces more than it pays?** Taken as no, since the spec
   goes by bid prices. If several full nights are only ever wanted together, just the sum of their
   prices is fixed. One may carry it all, and leave another open at any rate (README.md has a case).
@@ -35,9 +31,13 @@
    no type, its own or better, has a room on all its nights.
 8. A booking is upgraded only past types that are sold out on one of its nights.
 9. The bid prices solve the linear program, so none is above what one room fewer would lose.
+10. Splitting a Poisson row into several at the same price changes no bid price, beyond a cent of
+    rounding.
 
 ## Other rules
 - With a deviation, demand is a normal curve that's cut off at zero, and scaled back to its mean.
+- A pool's demands are added and compared as decimals, so 0.1 and 0.3 tie for the second of two
+  rooms. Where some of its rooms are upgrades, the later rows show them.
 - Steps are rounded to the nearest cent, and bid prices down to a cent. A stay whose revenue equals
   its bid total is open.
 - A stay can be open with no rooms allotted, when a request is unlikely but would be worth taking.
@@ -53,5 +53,6 @@
 - Bookings for the same stay add up, even if one file is named twice. Two forecasts for the same
   stay and rate are refused.
 - To keep the arithmetic accurate, a count of rooms, a demand or a deviation is at most 1,000,000,
-  and one room's revenue for a stay at most 10,000,000,000.
+  and one room's revenue for a stay at most 10,000,000,000. These apply to each row, and not to a
+  pool.
 - In CSV output, a name that a spreadsheet would run as a formula gets a ' before it.

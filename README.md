@@ -25,7 +25,11 @@ two may have the same name. Dates are written as 2027-03-02.
 
 `--bookings` and `--out-of-service` can be repeated, and the rooms in all their files add up.
 
-To weigh a stay that isn't forecast, add it with a demand of 0, so that it takes no rooms.
+Rows with the same arrival, nights, room type and price are one **pool**, whatever their rates are
+called, and the steps are made for the pool. Their means add up. The pool is Poisson if every
+deviation is blank. Otherwise the variances add up too, and a blank row's variance is its mean.
+
+To weigh a stay that isn't forecast, add it with a demand of 0. It joins no pool, and takes no rooms.
 
 ## What it prints
 - **Bid prices.** For each night and room type, the least that a sale should earn (see below). It's
@@ -33,7 +37,9 @@ To weigh a stay that isn't forecast, add it with a demand of 0, so that it takes
 - **Stays.** `bid_total` adds up the stay's bid prices in `priced_as`, the cheapest room type, its
   own or better, that has a room on all its nights. The stay is `open` if its revenue covers that,
   `closed` if not, and `full` if there's no such type. `allotted` is the whole rooms held for it, and
-  `upgrades` says how many of those are of a better type.
+  `upgrades` says how many of those are of a better type. Each row keeps its own line, and a pool's
+  rooms are shown among its rows in proportion to their demand. Each gets the whole part of its
+  share, and the rest go one each to the largest remainders, the earlier row first on a tie.
 - **Existing bookings to upgrade,** where a type is oversold.
 - **The allotments' expected revenue,** and a ceiling that no allotments could beat. Any gap comes
   from rounding to whole rooms and cents.
@@ -57,10 +63,11 @@ that there's one room, and the only demand is a guest who is certain to want it 
 200 a night. The two prices add up to 400.00, but the first night carries it all. So a stay of the
 second night alone is open at 1.00, although selling it would lose the 400.
 
-The steps value each forecast row by itself. If demand is split into many rows of less than a guest
-or so each, every step is a long shot, and the bid prices come out low. With 10 rooms, and 20 guests
-expected at 200, one row gives a bid price of 199.00. A hundred rows of 0.2 guests leave a rate of
-50 open, and allot it all ten rooms.
+Different stays and different prices are still valued apart. If demand is split among many of them,
+with less than a guest or so each, every step is a long shot, and the bid prices come out low. With
+10 rooms, and 20 guests expected at 200, the bid price is 199.00, even from a hundred rows of 0.2
+guests. But if those rows' prices run from 200.00 to 200.99, a rate of 50 with 20 guests stays open,
+and is allotted all ten rooms.
 
 ## How far to trust it
 **Proved,** of any plan that's made:
@@ -71,7 +78,7 @@ expected at 200, one row gives a bid price of 199.00. A hundred rows of 0.2 gues
 - A stay is `full` if, and only if, no such type has a room left on all its nights. Otherwise
   `priced_as` is the cheapest that has, or the lowest of those that tie, and `bid_total` is the sum
   of its bid prices.
-- A forecast's steps fall, and none is worth more than the stay pays.
+- A pool's steps fall, and none is worth more than the stay pays.
 
 These proofs take the amount of each bid price as given. They start from the hotel as it was read,
 and end at the plan, except that `status`, `priced_as` and `bid_total` are followed into the rows of
@@ -91,6 +98,7 @@ checks, and one that failed would stop the program:
   out. In small hotels over a week, trying every placing finds none with fewer upgraded nights. Over
   many tight weeks there can be more than are needed.
 - That the solver finishes. It's run on seasons that are full of ties, at every size of price.
+- Pooling the rows and sharing a pool's rooms among them, and that splitting a row changes no price.
 - The expected revenue, and that the allotments earn close to the ceiling.
 - The chances behind the steps, reading the files and the rest of the printing.
 

@@ -3,6 +3,7 @@ import ./demand { Cents, Step }
 import ./hotel { Booking, Forecast, Hotel, RoomGrid, Stay }
 import ./inventory { Hold }
 import ./model { Model }
+import ./pool { Pool, pools_of }
 import ./simplex { Curve, Piece }
 import ./verdict { BidPrices, Verdict, prices_rooms }
 
@@ -12,19 +13,22 @@ const cent_tolerance = 1e-6
 pub type Market {
   forecasts: [Forecast],
   left: RoomGrid,
-  steps: List<List<Step>>,  // For each forecast.
+  pools: List<Pool>,
+  steps: List<List<Step>>,  // For each pool.
   model: Model,
 }
 
 pub fn Market.new(hotel: Hotel, left: RoomGrid) -> Market {
   type_count = hotel.room_types.size
-  steps = hotel.forecasts.map(forecast => {
-    forecast.demand.steps(forecast.revenue, most_rooms(left, type_count, forecast.stay))
+  pools = pools_of(hotel.forecasts)
+  steps = pools.map(pool => {
+    pool.demand.steps(pool.revenue, most_rooms(left, type_count, pool.stay))
   })
 
   var curves = Map<Stay, Curve>()
-  for stay, ranked in rank_steps(hotel.forecasts, steps) { curves[stay] = curve_of(ranked) }
-  Market { forecasts: hotel.forecasts, left, steps, model: Model.new(left, type_count, curves) }
+  for stay, ranked in rank_steps(hotel.forecasts, pools, steps) { curves[stay] = curve_of(ranked) }
+  model = Model.new(left, type_count, curves)
+  Market { forecasts: hotel.forecasts, left, pools, steps, model }
 }
 
 // How many rooms a stay could have if no other wanted any.
@@ -39,14 +43,19 @@ fn most_rooms(left: RoomGrid, type_count: Size, stay: Stay) -> Size {
   total
 }
 
-data RateStep { forecast: Size, step: Step }
+data RateStep { pool: Size, step: Step }
 
 // Rates for the same stay compete for the same rooms, so their steps are merged, the best first.
-fn rank_steps(forecasts: [Forecast], steps: [List<Step>]) -> Map<Stay, List<RateStep>> {
-  var ranked = Map<Stay, List<RateStep>>()
-  for at, forecast in forecasts {
-    edit merged = ranked.get_or_insert(forecast.stay, [])
-    for step in steps[at] { merged.push(RateStep { forecast: at, step }) }
+// Every forecast's stay is listed, even if it has no pool.
+fn rank_steps(
+  forecasts: [Forecast],
+  pools: [Pool],
+  steps: [List<Step>],
+) -> Map<Stay, List<RateStep>> {
+  var ranked = Map.of(forecasts, forecast => (forecast.stay, List<RateStep>()))
+  for at, pool in pools {
+    edit merged = ranked.get(pool.stay) else panic("a pool is made of forecasts")
+    for step in steps[at] { merged.push(RateStep { pool: at, step }) }
   }
 
   for _, edit merged in ranked { merged.sort_by_int(rate => -rate.step.value) }
@@ -87,22 +96,27 @@ fn whole_cents(price: F64) -> Cents {
 
 // Shares out whole rooms among the open stays. There's a verdict and a hold for each forecast.
 pub fn Market.allot(edit self, verdicts: [Verdict]) -> List<Hold> {
-  var ranked = rank_steps(@forecasts, @steps)
+  var ranked = rank_steps(@forecasts, @pools, @steps)
   for stay, edit rates in ranked {
-    rates.retain(rate => verdicts[rate.forecast] is :open(_))
+    rates.retain(rate => @pools[rate.pool].verdict(verdicts) is :open(_))
     @model.replace_curve(stay, curve_of(rates))
   }
 
   if not @model.solve_in_whole_rooms() { panic("selling nothing always fits") }
 
-  var requests = @forecasts.map(forecast => Booking { stay: forecast.stay, rooms: 0 })
+  var pool_rooms = List.filled(@pools.size, 0)
   for stay, rates in ranked {
     var sold = @model.rooms_sold(stay)
     for rate in rates {
       rooms = min(sold, rate.step.rooms)
-      requests[rate.forecast].rooms += rooms
+      pool_rooms[rate.pool] += rooms
       sold -= rooms
     }
+  }
+
+  var requests = @forecasts.map(forecast => Booking { stay: forecast.stay, rooms: 0 })
+  for at, pool in @pools {
+    for member, rooms in pool.share(pool_rooms[at]) { requests[pool.rows[member]].rooms = rooms }
   }
 
   @model.holds(requests)
@@ -111,8 +125,8 @@ pub fn Market.allot(edit self, verdicts: [Verdict]) -> List<Hold> {
 // What the allotments are expected to earn, in cents.
 pub fn Market.expected_revenue(self, allotments: [Hold]) -> i128 {
   var total = i128(0)
-  for at, hold in allotments {
-    var rooms = hold.rooms()
+  for at, pool in @pools {
+    var rooms = pool.rows.sum(row => allotments[row].rooms())
     for step in @steps[at] {
       total += i128(min(rooms, step.rooms)) * step.value
       rooms -= min(rooms, step.rooms)
@@ -133,8 +147,8 @@ pub fn Market.revenue_ceiling(self, bids: BidPrices, verdicts: [Verdict]) -> i12
     }
   }
 
-  for at, verdict in verdicts {
-    :open(offer) = verdict else continue
+  for at, pool in @pools {
+    :open(offer) = pool.verdict(verdicts) else continue
     for step in @steps[at] { total += i128(max(step.value - offer.cost, 0)) * step.rooms }
   }
 

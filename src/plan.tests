@@ -42,6 +42,12 @@ test "a booking keeps its room, whatever a new guest would pay" {
   expect plan.verdicts == [:full] and allotted(plan) == [[0]]
 }
 
+test "a pool may be allotted more rooms than one row can ask for" {
+  row = certain(stay(0, 1), 100, 600_000)
+  plan = make(Hotel { ..hotel_with([[1_000_000, 1_000_000]]), forecasts: [row, row] })
+  expect allotted(plan) == [[600_000, 0], [400_000, 200_000]]
+}
+
 test "the checks refuse a short, moved or missing booking, and rooms for a closed stay" {
   hold = Hold { stay: stay(0, 2), by_type: [1, 1] }
   expect honors([hold], [Booking { stay: stay(0, 2), rooms: 2 }])

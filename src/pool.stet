@@ -1,0 +1,78 @@
+// Forecasts for the same stay at the same price are one crowd of guests, whatever their rates are
+// called. Valued apart, each of many small ones would be a long shot.
+import big { Integer }
+import ./demand { Cents, Demand }
+import ./hotel { Forecast, Stay }
+import ./verdict { Verdict }
+
+// `rows` has the numbers of the pool's forecasts, in order, and `means` has the demand of each.
+pub data Pool { stay: Stay, revenue: Cents, demand: Demand, rows: List<Size>, means: List<F64> }
+
+// Returns the pools in the order of their first rows. A row with no demand joins none.
+pub fn pools_of(forecasts: [Forecast]) -> List<Pool> {
+  var groups = Map<(Stay, Cents), List<Size>>()
+  for row, forecast in forecasts {
+    if forecast.demand.mean > 0.0 {
+      groups.get_or_insert((forecast.stay, forecast.revenue), []).push(row)
+    }
+  }
+
+  groups.map(((stay, revenue), rows) => {
+    parts = rows.map(row => forecasts[row].demand)
+    Pool { stay, revenue, demand: combined(parts), rows, means: parts.map(part => part.mean) }
+  })
+}
+
+// The means add up, and so do the variances. A Poisson part's variance is its mean.
+fn combined(parts: [Demand]) -> Demand {
+  mean = exact_sum(parts.map(part => part.mean))
+  deviations = parts.filter_map(part => part.deviation)
+  if deviations.is_empty() { return Demand { mean } }
+
+  poisson = exact_sum(parts.filter(part => part.deviation is none).map(part => part.mean))
+  Demand { mean, deviation: (poisson + deviations.sum(each => each * each)).sqrt() }
+}
+
+// A pool's rows have the same stay and revenue, and so the same verdict.
+pub fn Pool.verdict(self, verdicts: [Verdict]) -> Verdict { verdicts[@rows[0]] }
+
+// Shares rooms among the pool's rows, in proportion to their demand. Each gets the whole part of
+// its share, and the rest go one each to the largest remainders, the earlier row first on a tie.
+pub fn Pool.share(self, rooms: Size) -> List<Size> {
+  exact = Decimals.of(@means)
+  total = exact.total()
+  divisions = exact.units.map(units => {
+    units.mul_int(rooms).div_rem_floor(total) else panic("a pool has demand")
+  })
+
+  var shares = divisions.map(share => Size(share.quotient.to_int() else panic("a share fits")))
+  var order = List.filled_by(shares.size, at => at)
+  order.sort_with((a, b) => divisions[a].remainder.compare(divisions[b].remainder) > 0)
+  for at in order[..rooms - shares.sum()] { shares[at] += 1 }
+  shares
+}
+
+// Numbers as they were written, each a whole number of `units` that have `places` decimal places.
+// As floats, 0.1 and 0.3 wouldn't tie for the second of two rooms, and a sum would depend on how it
+// was split.
+data Decimals { units: List<Integer>, places: Size }
+
+fn Decimals.of(numbers: [F64]) -> Decimals {
+  written = numbers.map(number => number.decimal_digits() else panic("a demand is finite"))
+  places = max(written.map(((_, exponent)) => -exponent).max() else 0, 0)
+  units = written.map(((digits, exponent)) => power_of_ten(exponent + places).mul_int(digits))
+  Decimals { units, places }
+}
+
+fn Decimals.total(self) -> Integer {
+  var total = Integer.from_int(0)
+  for units in @units { total = total.add(units) }
+  total
+}
+
+fn exact_sum(numbers: [F64]) -> F64 {
+  exact = Decimals.of(numbers)
+  exact.total().divide_to_float(power_of_ten(exact.places)) else panic("the sum is finite")
+}
+
+fn power_of_ten(exponent: Size) -> Integer { Integer.from_int(10).pow(exponent) }
