@@ -162,6 +162,57 @@ test "of the prices that solve the program, these have the highest total" (seed:
   expect highest - F64(bids.size) - noise <= F64(bids.sum()) <= highest + noise
 }
 
+// That's true of the most even prices, and of no others. Guests who would pay its bid price for a
+// room keep its price from falling. Of the sets that are then left with the highest total, the most
+// that a room can be priced at is the rate at which revenue falls, as a trace more of it is taken.
+test "no bid price could be higher, unless one that's no higher were lower" (seed: u32) {
+  hotel = busy_hotel(seed)
+  (solved, parties) = (plan.make(hotel), parties_of(hotel))
+  fewer = as_fractions(solved.left).map(night => night.map(count => max(count - 1e-3, 0.0)))
+  var floors = List<Party>()
+  for night, bids in solved.bids {
+    for room_type, price in bids {
+      value = price else continue
+      floors.push(Party { stay: stay(night, 1, room_type), rooms: 100, value, can_upgrade: false })
+    }
+  }
+
+  for room in floors {
+    guests = parties + floors.filter(other => other.value <= room.value)
+    var fewest = copy fewer
+    fewest[room.stay.arrival][room.stay.room_type] -= 1e-5
+    highest = (best_with_fractions(fewer, guests) - best_with_fractions(fewest, guests)) / 1e-5
+
+    // Each of the floors was rounded down, by under a cent.
+    expect highest <= F64(room.value + floors.size) + noise
+  }
+}
+
+test "nights with the same rooms, that are only wanted together, have the same prices" (seed: u32) {
+  var rng = random.new(seed)
+  rooms = random_hotel(edit rng, 1, 1 + rng.below(4), 3).rooms[0]
+  var hotel = hotel_with(List.filled(7, rooms))
+  for _ in 0..=rng.below(5) {
+    wanted = random_stay(edit rng, hotel)
+    demand = Demand { mean: F64(1 + rng.below(12)) }
+    hotel.forecasts.push(Forecast { stay: wanted, revenue: rng.below(100_000), demand })
+  }
+
+  bids = plan.make(hotel).bids
+  takers = List.filled_by(7, night => {
+    hotel.forecasts.map(forecast => forecast.stay.arrival <= night < forecast.stay.departure)
+  })
+
+  for night, prices in bids {
+    twin = takers.find(takers[night]) else panic("a night is its own twin")
+    for room_type, price in prices {
+      if price is some(bid) and bids[twin][room_type] is some(other) {
+        expect (bid - other).abs() <= 1
+      }
+    }
+  }
+}
+
 test "the expected revenue adds up the steps of the rooms that are allotted" (seed: u32) {
   hotel = busy_hotel(seed)
   solved = plan.make(hotel)
@@ -192,10 +243,8 @@ test "however the Poisson rows are split and ordered, the bid prices stay the sa
     }
   }
 
-  // New rows could change which of two equally good plans is found, so the old stays come first.
   rng.shuffle(edit parts)
-  stays = hotel.forecasts.map(forecast => certain(forecast.stay, 0, 0))
-  expect plan.make(Hotel { ..hotel, forecasts: stays + parts }).bids == plan.make(hotel).bids
+  expect plan.make(Hotel { ..hotel, forecasts: parts }).bids == plan.make(hotel).bids
 }
 
 test "a pool's rooms go to its rows by their demand, and the rest by largest remainder" (
@@ -234,9 +283,13 @@ test "each of four room types is priced by the last guest who gets one" {
   expect solved.bids == [[10_001, 20_002, 30_003, 40_004]]
 }
 
-test "nights that are only wanted together share one price, so one of them may be cheap" {
-  forecasts = [certain(stay(0, 2), 40_000), certain(stay(1, 1), 100, 0)]
+test "nights that are only wanted together share a price, so one can sell for less than it loses" {
+  forecasts = [
+    certain(stay(0, 2), 40_000),
+    certain(stay(1, 1), 19_999, 0),
+    certain(stay(1, 1), 20_000, 0),
+  ]
   solved = plan.make(Hotel { ..hotel_with([[1], [1]]), forecasts })
-  expect solved.bids == [[40_000], [0]]
-  expect solved.verdicts[1] is :open(_)
+  expect solved.bids == [[20_000], [20_000]]
+  expect solved.verdicts[1] is :closed(_) and solved.verdicts[2] is :open(_)
 }

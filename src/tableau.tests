@@ -5,7 +5,7 @@ import ./hotel { Stay }
 const tolerance = 1e-9
 
 // Up to `rooms` guests for a stay, each of whom earns `value`.
-pub data Party { stay: Stay, rooms: Size, value: Int }
+pub data Party { stay: Stay, rooms: Size, value: Int, can_upgrade: Bool = true }
 
 // One party in one room type.
 data Column { party: Size, room_type: Size }
@@ -16,6 +16,7 @@ pub fn best_with_fractions(rooms: [List<F64>], parties: [Party]) -> F64 {
   for at, party in parties {
     for room_type in party.stay.room_type..rooms[0].size {
       columns.push(Column { party: at, room_type })
+      if not party.can_upgrade { break }
     }
   }
 
