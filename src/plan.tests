@@ -1,5 +1,6 @@
 import random
 import ./demand { Demand }
+import ./hotel { Stay }
 import ./samples { Guest, best_total, certain, hotel_with, random_hotel, random_stay, stay }
 
 fn allotted(plan: Plan) -> RoomGrid { plan.allotments.map(hold => hold.by_type) }
@@ -62,22 +63,20 @@ test "against trying every plan, it's the best with one room type, and never abo
 ) {
   var rng = random.new(seed)
   types = 1 + rng.below(3)
-  var hotel = random_hotel(edit rng, 4, types, 2), guests = List<Guest>()
+  var hotel = random_hotel(edit rng, 4, types, 2), half_guests = Map<(Stay, Int), Int>()
   for _ in 0..rng.below(6) {
-    guest = Guest { stay: random_stay(edit rng, hotel), value: 1000 * rng.below(6) }
-    if rng.below(2) == 0 {
-      hotel.forecasts.push(certain(guest.stay, guest.value))
-    } else {
-      hotel.forecasts.push(Forecast {
-        stay: guest.stay,
-        revenue: guest.value,
-        demand: Demand { mean: 1.5, deviation: 0.0 },
-      })
+    (wanted, revenue) = (random_stay(edit rng, hotel), 1000 * rng.below(6))
+    halves = 2 + rng.below(2)
+    demand = Demand { mean: F64(halves) / 2.0, deviation: 0.0 }
+    hotel.forecasts.push(Forecast { stay: wanted, revenue, demand })
+    half_guests.get_or_insert((wanted, revenue), 0) += halves
+  }
 
-      guests.push(Guest { ..guest, value: guest.value / 2 })
-    }
-
-    guests.push(guest)
+  // Two half guests in one pool make a whole one.
+  var guests = List<Guest>()
+  for (wanted, value), halves in half_guests {
+    guests.grow_by(halves / 2, Guest { stay: wanted, value })
+    guests.grow_by(halves % 2, Guest { stay: wanted, value: value / 2 })
   }
 
   plan = make(hotel)
