@@ -10,10 +10,6 @@
   who are moved up count against their new type, and so can oversell it in turn. The cost: with one
   standard room that's booked on Tuesday, and one suite that's booked on Monday, a stay of both
   nights is `full` at any price, though moving Tuesday's guest up would make room for it.
-- **Should a stay be closed whenever it displaces more than it pays?** Taken as no, since the spec
-  goes by bid prices. If several full nights are only ever wanted together, just the sum of their
-  prices is fixed. One may carry it all, and leave another open at any rate (README.md has a case).
-  The alternatives are to spread such a sum evenly, or to solve again for each stay, which is slow.
 - **Must the bookings have the very fewest upgrades?** Taken as no, since finding them can take
   exponential time. The search stops after 100 more solves. A six-room hotel with the same awkward
   week all year got 359 upgraded nights, where 312 would do.
@@ -33,6 +29,8 @@
 9. The bid prices solve the linear program, so none is above what one room fewer would lose.
 10. Splitting a Poisson row into several at the same price changes no bid price, beyond a cent of
     rounding.
+11. Nights that have the same rooms left, and that every forecast stay takes either all or none of,
+    have the same bid prices, to within a cent.
 
 ## Other rules
 - With a deviation, demand is a normal curve that's cut off at zero, and scaled back to its mean.
@@ -45,8 +43,6 @@
 - Spare rooms are allotted to any step worth a cent, so an allotment can be well above the mean.
 - Of plans that earn the same, the one with fewer upgraded nights is preferred. A night counts once
   for each type that the guest goes up.
-- Where several sets of bid prices solve the program, the one that's taken has the highest total.
-  Among those that tie, the choice is arbitrary, but the same files always give the same answer.
 - Of room types that cost a stay the same, it's priced as the lowest.
 - Only nights that a booking or a forecast covers are planned. Out-of-service rows for other nights
   are ignored, and those for the same night and type add up.

@@ -8,7 +8,7 @@ keep on sale, and how many rooms to allot to each.
     stet release -o out/roomnight
     out/roomnight example/rooms.csv example/forecast.csv --bookings example/bookings.csv
 
-That prints [example/plan.txt](example/plan.txt). A room on Tuesday is worth 223.72, so four nights
+That prints [example/plan.txt](example/plan.txt). A room on Tuesday is worth 210.51, so four nights
 at 85 stay on sale, while Tuesday alone at 150 is closed. For one table as CSV, add `--csv nights`,
 `--csv stays` or `--csv upgrades`.
 
@@ -52,16 +52,24 @@ seconds. With eight types, or stays of a fortnight, it takes from a few seconds 
 It can take longer still if many types are so oversold that half of the bookings need an upgrade.
 
 ## What a bid price means
-The bid prices are the linear program's shadow prices, rounded down to a cent. So in that program,
-where rooms may be split:
+The bid prices are the linear program's shadow prices. Often many sets of them solve it, as when
+nights are only wanted together. Those with the highest total are kept, and of those the most even
+is taken: the one whose lowest price is highest, then whose next lowest is highest, and so on, over
+every night and room type that has a room left. Each price is then rounded down to a cent.
+
+So a week that's worth 1,393.00 puts 199.00 on each night. Evenness never overrides the demand: if
+guests would pay 400 for the middle night of a stay that's worth 600, that night keeps its 400.00,
+and its neighbors get 100.00 each.
+
+In the linear program, where rooms may be split:
 - A bid price is no more than the expected revenue that would be lost with one room fewer that
   night. To within a cent, it's no less than what one more room would add.
 - A closed stay would displace more expected revenue than it pays.
 
-An open stay can do so too, since a night's price can be well below what its last room earns. Say
-that there's one room, and the only demand is a guest who is certain to want it for two nights at
-200 a night. The two prices add up to 400.00, but the first night carries it all. So a stay of the
-second night alone is open at 1.00, although selling it would lose the 400.
+An open stay can still displace more than it pays, since a night's price is only its share of the
+stays that it could block. Say that there's one room, and the only demand is a guest who is certain
+to want it for two nights at 200 a night. Each night is priced at 200.00. So a stay of one night is
+open at 200, although selling it would lose the 400.
 
 Different stays and different prices are still valued apart. If demand is split among many of them,
 with less than a guest or so each, every step is a long shot, and the bid prices come out low. With
@@ -93,7 +101,8 @@ checks, and one that failed would stop the program:
 
 **Only tested:**
 - The amounts of the bid prices, all that "What a bid price means" says of them, and the ceiling.
-  Small hotels of up to five room types are solved again by a separate, plain simplex method.
+  Small hotels of up to five room types are solved again by a separate, plain simplex method, which
+  also checks that their prices are the most even.
 - That bookings are refused only when they can't fit, and upgraded only past types that are sold
   out. In small hotels over a week, trying every placing finds none with fewer upgraded nights. Over
   many tight weeks there can be more than are needed.

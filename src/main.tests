@@ -25,14 +25,14 @@ test "prices the nights, and weighs a cheap long stay against a dear short one" 
     expect run_command("rooms forecast --bookings booked --csv stays") == CommandResult {
       stdout: """
         arrival,nights,room_type,rate,revenue,bid_total,margin,priced_as,status,allotted,upgrades
-        2027-03-01,3,standard,saver,240.00,240.00,0.00,suite,open,1,1 to suite
-        "2027-03-02","1","suite","flex","200.00","240.00","-40.00","suite","closed","0",""
+        2027-03-01,3,standard,saver,240.00,239.99,0.01,suite,open,1,1 to suite
+        2027-03-02,1,suite,flex,200.00,172.93,27.07,suite,open,0,
 
         """,
     }
 
     expect run_command("rooms forecast --bookings booked --csv nights").stdout
-      .contains("2027-03-02,Tue,standard,2,2,0,0,full\n2027-03-02,Tue,suite,1,0,1,1,240.00\n")
+      .contains("2027-03-02,Tue,standard,2,2,0,0,full\n2027-03-02,Tue,suite,1,0,1,1,172.93\n")
     expect run_command("rooms forecast").stdout.starts_with("Stays on sale: 2 of 2\n")
   })
 }

@@ -7,8 +7,10 @@ import ./pool { Pool, pools_of }
 import ./simplex { Curve, Piece }
 import ./verdict { BidPrices, Verdict, prices_rooms }
 
-// A price that's this far short of a whole cent is that cent, with some rounding error.
+// A price that's this far short of a whole cent is that cent, with some rounding error. A large
+// price has more, in proportion, though never a whole cent over all the nights of an open stay.
 const cent_tolerance = 1e-6
+const share_tolerance = 1e-13
 
 pub type Market {
   forecasts: [Forecast],
@@ -82,7 +84,8 @@ pub fn Market.bid_prices(edit self) -> BidPrices {
   var bids: BidPrices = []
   for night, rooms in @left {
     bids.push(List.filled_by(rooms.size, room_type => {
-      if rooms[room_type] == 0 { none } else { some(whole_cents(values[night][room_type])) }
+      if rooms[room_type] == 0 { return none }
+      some(whole_cents(values[night][room_type] else panic("a room that's left has a price")))
     }))
   }
 
@@ -91,7 +94,7 @@ pub fn Market.bid_prices(edit self) -> BidPrices {
 
 // A price lies between nothing and the dearest step, so the clamp only takes out rounding error.
 fn whole_cents(price: F64) -> Cents {
-  (price + cent_tolerance).floor().to_int_clamped(0, demand.max_cents)
+  (price + max(cent_tolerance, price * share_tolerance)).floor().to_int_clamped(0, demand.max_cents)
 }
 
 // Shares out whole rooms among the open stays. There's a verdict and a hold for each forecast.

@@ -38,9 +38,11 @@ test "the largest revenue is priced to the cent" {
 }
 
 test whole_cents {
-  100.0         => 100
-  100.5         => 100
-  100.999       => 100
-  100.999999999 => 101
-  -1e-9         => 0
+  100.0             => 100
+  100.5             => 100
+  100.999           => 100
+  100.999999999     => 101
+  149999999999.9999 => 150_000_000_000
+  149999999999.9    => 149_999_999_999
+  -1e-9             => 0
 }

@@ -6,6 +6,7 @@
 // entries however long it is.
 import ./basis { Entry }
 import ./demand { Rooms }
+import ./even
 import ./hotel { Booking, RoomGrid, Stay }
 import ./inventory { Hold }
 import ./simplex { Curve, Program }
@@ -98,14 +99,22 @@ fn Model.add_night(edit self, changes: [List<Entry>]) {
 fn occupancy_up_to(rooms: F64) -> Curve { Curve.between(-1.0, rooms) }
 
 // Solves the program with fractions allowed, and returns the shadow price of each room type on each
-// night. Selling nothing has to be allowed. Where there's no room, the number means nothing.
-pub fn Model.room_values(edit self) -> List<List<F64>> {
+// night: the most even of the sets with the highest total. Selling nothing has to be allowed. Where
+// there's no room, there's no price.
+pub fn Model.room_values(edit self) -> List<List<F64?>> {
   @hold_back(sliver)
   if not @program.maximize() { panic("selling nothing always fits") }
   @program.drop_preferences()
-  values = @occupancy.map(night => night.map(variable => @program.shadow_price(variable)))
+  var priced = List<Size>()
+  for night, variables in @occupancy {
+    for room_type, variable in variables {
+      if @rooms[night][room_type] > 0 { priced.push(variable) }
+    }
+  }
+
+  prices = even.prices(@program, priced)
   @hold_back(0.0)
-  values
+  @occupancy.map(night => night.map(variable => prices.get(variable)))
 }
 
 fn Model.hold_back(edit self, rooms: F64) {

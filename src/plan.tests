@@ -82,7 +82,18 @@ test "against trying every plan, it's the best with one room type, and never abo
   plan = make(hotel)
   best = best_total(hotel.rooms, guests)
   expect plan.expected_revenue <= best <= plan.revenue_ceiling
-  if types == 1 { expect plan.expected_revenue == plan.revenue_ceiling }
+  if types == 1 {
+    // Rounding the prices down adds under a cent for each night that a guest wants.
+    expect plan.expected_revenue == best
+    expect plan.revenue_ceiling <= best + guests.sum(guest => guest.stay.nights())
+  }
+}
+
+test "a price that doesn't divide into cents leaves the ceiling a little high" {
+  forecasts = [certain(stay(0, 3), 1000), certain(stay(0, 4), 1000)]
+  plan = make(Hotel { ..hotel_with([[1], [1], [1], [2]]), forecasts })
+  expect plan.bids == [[333], [333], [333], [0]]
+  expect plan.expected_revenue == 1000 and plan.revenue_ceiling == 1001
 }
 
 test "a busy fortnight earns within half a percent of its ceiling" (seed: u32) {

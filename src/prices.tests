@@ -213,6 +213,26 @@ test "nights with the same rooms, that are only wanted together, have the same p
   }
 }
 
+// Only one set of prices is the most even. This is long enough for the solver to refresh between
+// rounds, and for rounding error to build up.
+test "a season that's run backward has the same prices, at every size of price" (seed: u32) {
+  var rng = random.new(seed), hotel = random_hotel(edit rng, 60, 3, 4)
+  unit = Int(10).pow(rng.below(11))
+  for _ in 0..150 {
+    wanted = random_stay(edit rng, hotel)
+    revenue = wanted.nights() * unit * (1 + rng.below(9))
+    hotel.forecasts.push(certain(wanted, revenue, 1 + rng.below(3)))
+  }
+
+  forecasts = hotel.forecasts.map(forecast => {
+    Stay { departure, room_type, .. } = forecast.stay
+    Forecast { ..forecast, stay: stay(60 - departure, forecast.stay.nights(), room_type) }
+  })
+
+  backward = Hotel { ..hotel, rooms: hotel.rooms.reversed(), forecasts }
+  expect plan.make(backward).bids.reversed() == plan.make(hotel).bids
+}
+
 test "the expected revenue adds up the steps of the rooms that are allotted" (seed: u32) {
   hotel = busy_hotel(seed)
   solved = plan.make(hotel)

@@ -71,6 +71,7 @@ pub type Program {
   rows: List<List<Entry>> = [],
   basics: List<Size> = [],  // The basic variable of each row.
   basis: Basis = Basis.identity(),
+  pivots: Int = 0,  // Since the last refresh.
 }
 
 pub fn Program.new() -> Program { Program {} }
@@ -95,6 +96,31 @@ pub fn Program.add_sum(edit self, take terms: List<Entry>, take curve: Curve) ->
 
   @rows.push(terms)
   sum
+}
+
+// Adds a variable that counts in every row just as `original` does, and so has the same price.
+pub fn Program.add_twin(edit self, original: Size, take curve: Curve) -> Size {
+  twin = @add(curve)
+  @columns[twin] = @columns[original]
+  for entry in @columns[twin] {
+    @rows[entry.index].push(Entry { index: twin, value: entry.value })
+  }
+
+  twin
+}
+
+// Turns a solved program into one of small changes to its solution. Each variable's value becomes
+// zero, and every corner that it isn't at moves `far` away. The same prices solve both programs.
+pub fn Program.magnify(edit self, far: F64) {
+  for edit variable in @variables {
+    value = replace(edit variable.value, 0.0)
+    variable.curve.start = magnified(variable.curve.start - value, far)
+    for edit piece in variable.curve.pieces { piece.end = magnified(piece.end - value, far) }
+  }
+}
+
+fn magnified(distance: F64, far: F64) -> F64 {
+  if distance.abs() <= tolerance { 0.0 } else { far.copysign(distance) }
 }
 
 pub fn Program.curve(self, variable: Size) -> Curve { @variables[variable].curve }
@@ -138,6 +164,15 @@ pub fn Program.drop_preferences(edit self) {
   @refresh(tie: F64.infinity())
 }
 
+// Does what `drop_preferences` does, after it has been called once, for a long series of small
+// changes. Most calls need no refresh, which would take far longer than their few pivots. So a
+// change must not move a price, or a variable that rests at a corner.
+pub fn Program.carry_on(edit self) {
+  while @worst_row() is some(row) {
+    if @pivots >= pivots_between_refreshes or not @repair(row) { return @drop_preferences() }
+  }
+}
+
 fn Program.clear_nudges(edit self) {
   for edit variable in @variables { variable.nudge = 0.0 }
 }
@@ -172,6 +207,7 @@ fn Program.solve(edit self) -> Bool {
 // Factors the basis again, and works out every price and value from it.
 fn Program.refresh(edit self, tie: F64) {
   @basis = Basis.factor(@columns, edit @basics)
+  @pivots = 0
 
   // A row's price may add up a whole year of gains, and lose more than a tie to rounding. So each
   // is found in two parts: a whole number, whose sums are exact, and the little that's left over.
@@ -256,6 +292,7 @@ fn Program.repair(edit self, row: Size) -> Bool {
   @move_to_corners(corners)
   if stop.variable != leaving { @exchange(row, stop.variable, corners[leaving], inverse_row) }
   @variables[stop.variable].at = stop.piece
+  @pivots += 1
   true
 }
 

@@ -1,0 +1,53 @@
+// Picks the most even of the sets of shadow prices that solve a program: the one whose lowest price
+// is highest, then whose next lowest is highest, and so on.
+//
+// The program is made to give up one unit in all, from whichever limits it costs least. That cost
+// is the highest level that all their prices can reach together, and the limits that gave way can
+// go no higher. They keep that price, and the rest go on to another round.
+import ./basis { Entry }
+import ./simplex { Curve, Program }
+
+// This stands in for no limit. It's far more than anything has to move for one unit to be given up.
+const far = 1e5
+
+// A limit that gives up less than this share of what another does may show only rounding error. If
+// it's real, a later round finds it at the same level.
+const least_share = 1e-3
+
+// The numbers of a limited variable, and of the one that takes from its limit.
+data Limit { variable: Size, given_up: Size }
+
+// Returns the price of each of `limited`, in a program that has been solved without preferences.
+// They have no gain of their own, and can only be held back by the top of their range.
+pub fn prices(take program: Program, limited: [Size]) -> Map<Size, F64> {
+  program.magnify(far)
+  var prices = Map.of(limited, variable => (variable, 0.0)), rising = List<Limit>()
+  for variable in limited {
+    if program.curve(variable).pieces[0].end > 0.0 { continue }
+    rising.push(Limit { variable, given_up: program.add_twin(variable, Curve.between(-far, 0.0)) })
+  }
+
+  if rising.is_empty() { return prices }
+
+  shares = rising.map(limit => Entry { index: limit.given_up, value: -1.0 })
+  total = program.add_sum(shares, Curve.between(1.0, 1.0))
+  program.drop_preferences()
+  while not rising.is_empty() {
+    program.carry_on()
+    level = -program.shadow_price(total)
+    most = rising.map(limit => -program.value(limit.given_up)).max() else panic("one is rising")
+    for limit in replace(edit rising, []) {
+      if -program.value(limit.given_up) < most * least_share {
+        rising.push(limit)
+        continue
+      }
+
+      // From now on it earns the level for each unit that's left unused, so its price can't fall.
+      prices[limit.variable] = level
+      program.reshape(limit.variable, Curve.between(-far, 0.0, -level))
+      program.reshape(limit.given_up, Curve.between(0.0, 0.0))
+    }
+  }
+
+  prices
+}
