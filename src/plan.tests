@@ -49,6 +49,12 @@ test "a pool may be allotted more rooms than one row can ask for" {
   expect allotted(plan) == [[600_000, 0], [400_000, 200_000]]
 }
 
+test "the largest demand, in the largest hotel, is allotted more than its mean" {
+  forecast = Forecast { stay: stay(0, 1), revenue: 20_000, demand: Demand { mean: 1e6 } }
+  plan = make(Hotel { ..hotel_with([[1_000_000, 1_000_000]]), forecasts: [forecast] })
+  expect allotted(plan) == [[1_000_000, 4058]]
+}
+
 test "the checks refuse a short, moved or missing booking, and rooms for a closed stay" {
   hold = Hold { stay: stay(0, 2), by_type: [1, 1] }
   expect honors([hold], [Booking { stay: stay(0, 2), rooms: 2 }])
