@@ -1,6 +1,7 @@
 import random
-import ./demand { Demand }
+import ./demand { Demand, Rooms }
 import ./hotel { Stay }
+import ./pool
 import ./samples { Guest, best_total, certain, hotel_with, random_hotel, random_stay, stay }
 
 fn allotted(plan: Plan) -> RoomGrid { plan.allotments.map(hold => hold.by_type) }
@@ -53,6 +54,14 @@ test "the largest demand, in the largest hotel, is allotted more than its mean" 
   forecast = Forecast { stay: stay(0, 1), revenue: 20_000, demand: Demand { mean: 1e6 } }
   plan = make(Hotel { ..hotel_with([[1_000_000, 1_000_000]]), forecasts: [forecast] })
   expect allotted(plan) == [[1_000_000, 4058]]
+}
+
+test "at the input's limits, every step that there's a room for is allotted one" {
+  guests = Demand { mean: F64(demand.max_rooms), deviation: each(none, 0.0, F64(demand.max_rooms)) }
+  forecasts = List.filled(each(1, 2), Forecast { stay: stay(0, 1), revenue: 100, demand: guests })
+  plan = make(Hotel { ..hotel_with([List.filled(3, Rooms(demand.max_rooms))]), forecasts })
+  steps = pool.pools_of(forecasts)[0].demand.steps(100, 3 * demand.max_rooms)
+  expect plan.allotments.sum(hold => hold.rooms()) == steps.sum(step => step.rooms)
 }
 
 test "the checks refuse a short, moved or missing booking, and rooms for a closed stay" {
