@@ -1,7 +1,7 @@
 // Finds rooms for the existing bookings. They keep their room type unless it's oversold.
 import ./hotel { Booking, Hotel, Stay }
 import ./inventory { Hold }
-import ./model { Model }
+import ./model { Model, Request }
 import ./simplex { Curve }
 
 // The bookings fit on the nights before this one, but not once it's included.
@@ -10,7 +10,12 @@ pub data Overbooked { night: Size }
 // Returns a hold for each booking, in order.
 pub fn place(hotel: Hotel) -> List<Hold> {
   var model = model_before(hotel, hotel.rooms.size)
-  if model.solve_with_fewest_upgrades() { return model.holds(hotel.bookings) }
+  if model.solve_with_fewest_upgrades() {
+    return model.holds(hotel.bookings.map(booking => Request {
+      stay: booking.stay,
+      rooms: booking.rooms,
+    }))
+  }
 
   nights: List<Size> = List.filled_by(hotel.rooms.size, night => night)
   fail Overbooked { night: nights.partition_point(night => fits_before(hotel, night + 1)) }

@@ -1,8 +1,8 @@
 // Sets the forecast demand against the rooms that the bookings have left.
 import ./demand { Cents, Step }
-import ./hotel { Booking, Forecast, Hotel, RoomGrid, Stay }
+import ./hotel { Forecast, Hotel, RoomGrid, Stay }
 import ./inventory { Hold }
-import ./model { Model }
+import ./model { Model, Request }
 import ./pool { Pool, pools_of }
 import ./simplex { Curve, Piece }
 import ./verdict { BidPrices, Verdict, prices_rooms }
@@ -117,7 +117,7 @@ pub fn Market.allot(edit self, verdicts: [Verdict]) -> List<Hold> {
     }
   }
 
-  var requests = @forecasts.map(forecast => Booking { stay: forecast.stay, rooms: 0 })
+  var requests = @forecasts.map(forecast => Request { stay: forecast.stay, rooms: 0 })
   for at, pool in @pools {
     for member, rooms in pool.share(pool_rooms[at]) { requests[pool.rows[member]].rooms = rooms }
   }

@@ -7,7 +7,7 @@
 import ./basis { Entry }
 import ./demand { Rooms }
 import ./even
-import ./hotel { Booking, RoomGrid, Stay }
+import ./hotel { RoomGrid, Stay }
 import ./inventory { Hold }
 import ./simplex { Curve, Program }
 import ./whole
@@ -144,9 +144,12 @@ pub fn Model.solve_with_fewest_upgrades(edit self) -> Bool {
 // Once the placements are whole, so are the sales.
 pub fn Model.rooms_sold(self, stay: Stay) -> Int { whole.value(@program, @sales_of(stay)) }
 
+// The rooms may be of several types, so there can be more than any one type has.
+pub data Request { stay: Stay, rooms: Size }
+
 // Divides the whole solution's rooms among requests that add up to its sales. Those for the best
 // types go first, and each gets the lowest type that will do, so the rest always fit.
-pub fn Model.holds(self, requests: [Booking]) -> List<Hold> {
+pub fn Model.holds(self, requests: [Request]) -> List<Hold> {
   var unassigned = Map<Stay, Int>()
   for stay, placed in @placements { unassigned[stay] = whole.value(@program, placed) }
 
