@@ -1,19 +1,7 @@
 # Notes
 
 ## Open questions
-- **May a guest change room type during a stay?** Taken as no, since the way back from an upgrade
-  would be a move to a lower type. An upgrade covers the whole stay.
-- **What if the existing bookings can't all be honored?** No plan is printed. The command names the
-  first night on which they stop fitting, and exits with 1.
-- **May a booking be upgraded just to make room for new demand?** Taken as no. Bookings are
-  upgraded only where a type is oversold, so the rooms left are the ones that the hotel sees. Guests
-  who are moved up count against their new type, and so can oversell it in turn. The cost: with one
-  standard room that's booked on Tuesday, and one suite that's booked on Monday, a stay of both
-  nights is `full` at any price, though moving Tuesday's guest up would make room for it.
-- **Must the bookings have the very fewest upgrades?** Taken as no, since finding them can take
-  exponential time. The search stops after 100 more solves. A six-room hotel with the same awkward
-  week all year got 359 upgraded nights, where 312 would do.
-- **Does one run cover the whole group?** Taken as one hotel a run, since hotels share no rooms.
+None.
 
 ## Rules that must always hold
 1. A stay is open only if its revenue covers the bid prices of all its nights.
@@ -33,13 +21,20 @@
     have the same bid prices, to within a cent.
 
 ## Other rules
+- One run is one hotel.
+- An upgrade covers the whole stay, so no guest changes room type during one.
+- Bookings that can't all fit give no plan. The command names the first night on which they stop
+  fitting.
+- A booking is upgraded only where a type is oversold, even if that leaves a stay `full`. Guests who
+  are moved up count against their new type, and so can oversell it in turn.
+- The search for the bookings' fewest upgrades stops after 100 more solves, so it may not find them.
+- Bid prices alone decide between open and closed, even if a room stays spare on a stay's nights.
 - With a deviation, demand is a normal curve that's cut off at zero, and scaled back to its mean.
 - A pool's demands are added and compared as decimals, so 0.1 and 0.3 tie for the second of two
   rooms. Where some of its rooms are upgrades, the later rows show them.
 - Steps are rounded to the nearest cent, and bid prices down to a cent. A stay whose revenue equals
   its bid total is open.
 - A stay can be open with no rooms allotted, when a request is unlikely but would be worth taking.
-- With whole rooms, a stay can be closed although the allotments leave a room spare on its nights.
 - Spare rooms are allotted to any step worth a cent, so an allotment can be well above the mean.
 - Of plans that earn the same, the one with fewer upgraded nights is preferred. A night counts once
   for each type that the guest goes up.
