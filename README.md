@@ -29,7 +29,7 @@ Rows with the same arrival, nights, room type and price are one **pool**, whatev
 called, and the steps are made for the pool. Their means add up. The pool is Poisson if every
 deviation is blank. Otherwise the variances add up too, and a blank row's variance is its mean.
 
-To weigh a stay that isn't forecast, add it with a demand of 0. It joins no pool, and takes no rooms.
+To weigh a stay that isn't forecast, add it with a demand of 0. It joins no pool and takes no rooms.
 
 ## What it prints
 - **Bid prices.** For each night and room type, the least that a sale should earn (see below). It's
@@ -86,6 +86,7 @@ and is allotted all ten rooms.
 - A stay is `full` if, and only if, no such type has a room left on all its nights. Otherwise
   `priced_as` is the cheapest that has, or the lowest of those that tie, and `bid_total` is the sum
   of its bid prices.
+- Each row that has demand is in a pool, and a pool has only rows of one stay and price.
 - A pool's steps fall, and none is worth more than the stay pays.
 
 These proofs take the amount of each bid price as given. They start from the hotel as it was read,
@@ -107,7 +108,8 @@ checks, and one that failed would stop the program:
   out. In small hotels over a week, trying every placing finds none with fewer upgraded nights. Over
   many tight weeks there can be more than are needed.
 - That the solver finishes. It's run on seasons that are full of ties, at every size of price.
-- Pooling the rows and sharing a pool's rooms among them, and that splitting a row changes no price.
+- That all the rows of one stay and price are in the same pool, adding up their demand, sharing its
+  rooms among them, and that splitting a row changes no bid price.
 - The expected revenue, and that the allotments earn close to the ceiling.
 - The chances behind the steps, reading the files and the rest of the printing.
 

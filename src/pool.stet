@@ -10,6 +10,23 @@ pub data Pool { stay: Stay, revenue: Cents, demand: Demand, rows: List<Size>, me
 
 // Returns the pools in the order of their first rows. A row with no demand joins none.
 pub fn pools_of(forecasts: [Forecast]) -> List<Pool> {
+  // Guests are never valued at another row's stay or price.
+  claim every pool in result {
+    every row in pool.rows {
+      row < forecasts.size
+        and forecasts[row].stay == pool.stay
+        and forecasts[row].revenue == pool.revenue
+        and forecasts[row].demand.mean > 0.0
+    }
+  }
+
+  // No row's guests are left out.
+  claim every row, forecast in forecasts {
+    if forecast.demand.mean > 0.0 {
+      any pool in result { pool.rows.has(row) }
+    }
+  }
+
   var groups = Map<(Stay, Cents), List<Size>>()
   for row, forecast in forecasts {
     if forecast.demand.mean > 0.0 {
