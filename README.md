@@ -47,9 +47,10 @@ To weigh a stay that isn't forecast, add it with a demand of 0. It joins no pool
 It exits with 1 if the bookings can't all be honored, with 2 for a mistake in a file or an option,
 and with 3 if it can't write its output.
 
-A year of 30,000 forecast rows, with four room types and stays of up to a week, takes about five
+A year of 30,000 forecast rows, with four room types and stays of up to a week, takes five to ten
 seconds. With eight types, or stays of a fortnight, it takes from a few seconds to several minutes.
-It can take longer still if many types are so oversold that half of the bookings need an upgrade.
+It can take longer still if many types are so oversold that half of the bookings need an upgrade, or
+if a stay that fills the hotel lasts for many years.
 
 ## What a bid price means
 The bid prices are the linear program's shadow prices. Often many sets of them solve it, as when
