@@ -19,6 +19,11 @@ None.
     rounding.
 11. Nights that have the same rooms left, and that every forecast stay takes either all or none of,
     have the same bid prices, to within a cent.
+12. With `--together`, no guest is lost or invented. With room for everyone, the shared revenue is the
+    sum of each row's demand times its revenue, apart from the rounding of the steps.
+13. If no crowd has more than one pool, `--together` changes no bid price, status or allotment.
+
+Rules 1 to 11 hold with `--together` too, where rule 9 is about the linear program of shared steps.
 
 ## Other rules
 - One run is one hotel.
@@ -32,6 +37,8 @@ None.
 - With a deviation, demand is a normal curve that's cut off at zero, and scaled back to its mean.
 - A pool's demands are added and compared as decimals, so 0.1 and 0.3 tie for the second of two
   rooms. Where some of its rooms are upgrades, the later rows show them.
+- A pool with any deviation above 0 is uncertain and joins its crowd, however small the deviation.
+- The shared revenue rounds half a cent up.
 - Steps are rounded to the nearest cent, and bid prices down to a cent. A stay whose revenue equals
   its bid total is open.
 - A stay can be open with no rooms allotted, when a request is unlikely but would be worth taking.
