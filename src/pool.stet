@@ -1,4 +1,4 @@
-// Forecasts for the same stay at the same price are one crowd of guests, whatever their rates are
+// Forecasts for the same stay at the same price are one pool of guests, whatever their rates are
 // called. Valued apart, each of many small ones would be a long shot.
 import big { Integer }
 import ./demand { Cents, Demand }
@@ -47,7 +47,13 @@ fn combined(parts: [Demand]) -> Demand {
   if deviations.is_empty() { return Demand { mean } }
 
   poisson = exact_sum(parts.filter(part => part.deviation is none).map(part => part.mean))
-  Demand { mean, deviation: (poisson + deviations.sum(each => each * each)).sqrt() }
+  variance = poisson + deviations.sum(each => each * each)
+  if variance >= F64.smallest_normal() { return Demand { mean, deviation: variance.sqrt() } }
+
+  // These deviations are too small to square, but only a pool that has none is certain.
+  var deviation = poisson.sqrt()
+  for part in deviations { deviation = deviation.hypot(part) }
+  Demand { mean, deviation }
 }
 
 // A pool's rows have the same stay and revenue, and so the same verdict.
