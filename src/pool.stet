@@ -93,7 +93,7 @@ fn Decimals.total(self) -> Integer {
   total
 }
 
-fn exact_sum(numbers: [F64]) -> F64 {
+pub fn exact_sum(numbers: [F64]) -> F64 {
   exact = Decimals.of(numbers)
   exact.total().divide_to_float(power_of_ten(exact.places)) else panic("the sum is finite")
 }
