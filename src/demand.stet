@@ -52,11 +52,11 @@ fn poisson_mass(mean: F64, count: F64) -> F64 {
   (count * mean.ln() - mean - (count + 1.0).ln_gamma()).exp()
 }
 
-// The share of the next room that's expected to sell, after `sold` others. A normal curve has a
-// tail below zero, and cutting that off would add guests, so the shares are scaled to add up to the
+// How much of the next `rooms` is expected to sell, after `sold` others. A normal curve has a tail
+// below zero, and cutting that off would add guests, so the shares are scaled to add up to the
 // mean.
-fn normal_chance(mean: F64, deviation: F64, sold: F64) -> F64 {
-  share = expected_excess(mean - sold, deviation) - expected_excess(mean - sold - 1.0, deviation)
+pub fn normal_chance(mean: F64, deviation: F64, sold: F64, rooms: F64 = 1.0) -> F64 {
+  share = expected_excess(mean - sold, deviation) - expected_excess(mean - sold - rooms, deviation)
   share * (mean / expected_excess(mean, deviation))
 }
 
