@@ -103,8 +103,33 @@ fn occupancy_up_to(rooms: F64) -> Curve { Curve.between(-1.0, rooms) }
 // there's no room, there's no price.
 pub fn Model.room_values(edit self) -> List<List<F64?>> {
   @hold_back(sliver)
+  @solve_with_fractions()
+  values = @even_prices()
+  @hold_back(0.0)
+  values
+}
+
+// The same, for a solved model whose steps may be far narrower than a sliver. Holding one back
+// could pass over some, so the solution is first magnified until each step beside it is a whole
+// room.
+pub fn Model.fine_room_values(take self) -> List<List<F64?>> {
+  @program.magnify(1.0)
+  for variable in @priced() {
+    top = @program.curve(variable).pieces[0].end
+    @program.reshape(variable, occupancy_up_to(top - sliver))
+  }
+
+  @solve_with_fractions()
+  @even_prices()
+}
+
+pub fn Model.solve_with_fractions(edit self) {
   if not @program.maximize() { panic("selling nothing always fits") }
   @program.drop_preferences()
+}
+
+// The occupancy of each night and room type that has a room.
+fn Model.priced(self) -> List<Size> {
   var priced = List<Size>()
   for night, variables in @occupancy {
     for room_type, variable in variables {
@@ -112,8 +137,11 @@ pub fn Model.room_values(edit self) -> List<List<F64?>> {
     }
   }
 
-  prices = even.prices(@program, priced)
-  @hold_back(0.0)
+  priced
+}
+
+fn Model.even_prices(self) -> List<List<F64?>> {
+  prices = even.prices(@program, @priced())
   @occupancy.map(night => night.map(variable => prices.get(variable)))
 }
 
