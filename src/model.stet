@@ -157,6 +157,9 @@ pub fn Model.replace_curve(edit self, stay: Stay, take curve: Curve) {
   @program.reshape(@sales_of(stay), curve)
 }
 
+// The rooms that a stay is sold, in a solution that may have fractions.
+pub fn Model.fraction_sold(self, stay: Stay) -> F64 { @program.value(@sales_of(stay)) }
+
 fn Model.sales_of(self, stay: Stay) -> Size { @sales.get(stay) else panic("the stay has a curve") }
 
 // Solves the program in whole rooms, or returns false if the stays that have to be sold can't be.

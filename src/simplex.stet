@@ -6,7 +6,7 @@ import random
 import ./basis { Basis, Entry, entries_of }
 
 // How far a variable may be outside its range, and the smallest entry that's used as a pivot.
-const tolerance = 1e-7
+pub const tolerance = 1e-7
 
 // These two are shares of the largest gain: the weight of one unit of preference, and the
 // difference below which two gains count as equal.
