@@ -14,6 +14,7 @@ data Options {
   forecast: cli.File,              // arrival, nights, room_type, rate, price, demand, deviation
   bookings: List<cli.File>,        // arrival, nights, room_type, rooms
   out_of_service: List<cli.File>,  // night, room_type, rooms
+  together: Bool,                  // price each day's arrivals as one crowd
   section: Section?,               // print just this table, as CSV
 }
 
@@ -43,7 +44,7 @@ fn main() -> u8 {
     return complain(2, "{file}, line {line}: {message}")
   }
 
-  solved = plan.make(hotel) catch Overbooked { night } {
+  solved = plan.make(hotel, options.together) catch Overbooked { night } {
     return complain(
       1,
       "the existing bookings don't fit on the night of {hotel.dates[night]}, even with upgrades",

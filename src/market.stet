@@ -1,9 +1,12 @@
 // Sets the forecast demand against the rooms that the bookings have left.
+import ./crowd { Crowd, crowds_of }
 import ./demand { Cents, Step }
 import ./hotel { Forecast, Hotel, RoomGrid, Stay }
 import ./inventory { Hold }
 import ./model { Model, Request }
 import ./pool { Pool, pools_of }
+import ./runs { Run }
+import ./sharing { Queue }
 import ./simplex { Curve, Piece }
 import ./verdict { BidPrices, Verdict, prices_rooms }
 
@@ -15,6 +18,7 @@ const share_tolerance = 1e-13
 pub type Market {
   forecasts: [Forecast],
   left: RoomGrid,
+  type_count: Size,
   pools: List<Pool>,
   steps: List<List<Step>>,  // For each pool.
   model: Model,
@@ -30,7 +34,7 @@ pub fn Market.new(hotel: Hotel, left: RoomGrid) -> Market {
   var curves = Map<Stay, Curve>()
   for stay, ranked in rank_steps(hotel.forecasts, pools, steps) { curves[stay] = curve_of(ranked) }
   model = Model.new(left, type_count, curves)
-  Market { forecasts: hotel.forecasts, left, pools, steps, model }
+  Market { forecasts: hotel.forecasts, left, type_count, pools, steps, model }
 }
 
 // How many rooms a stay could have if no other wanted any.
@@ -76,13 +80,48 @@ fn curve_of(ranked: [RateStep]) -> Curve {
   Curve { start: 0.0, pieces }
 }
 
-// Prices are rounded down, so that rounding never closes a stay that the solution sells.
-pub fn Market.bid_prices(edit self) -> BidPrices {
+fn Market.bid_prices(edit self) -> BidPrices {
   claim prices_rooms(result, @left)
 
-  values = @model.room_values()
+  rounded_down(@model.room_values(), @left)
+}
+
+// The bid prices. If each day's arrivals are priced `together`, they come with the shared revenue.
+pub fn Market.prices(edit self, together: Bool) -> (BidPrices, i128?) {
+  claim prices_rooms(result.0, @left)
+
+  if not together { return (@bid_prices(), none) }
+
+  // With no crowd of several pools, the model is solved just as it is without sharing. That's where
+  // the allotments start from, and another start could break their ties another way.
+  crowds = crowds_of(@pools).filter(crowd => crowd.pools.size > 1)
+  solution = sharing.solve(@left, @type_count, @queues(crowds))
+  bids = if crowds.is_empty() { @bid_prices() } else { rounded_down(solution.values, @left) }
+  (bids, solution.revenue)
+}
+
+// A pool that's in none of these crowds keeps its whole-room steps.
+fn Market.queues(self, crowds: [Crowd]) -> Map<Stay, Queue> {
+  var pool_runs = @steps.map(steps => steps.map(Run.of_step))
+  for crowd in crowds {
+    for member, shared in runs.of_crowd(crowd, @pools) { pool_runs[crowd.pools[member]] = shared }
+  }
+
+  var stay_runs = Map<Stay, List<Run>>(), queues = Map<Stay, Queue>()
+  for at, pool in @pools { stay_runs.get_or_insert(pool.stay, []).extend(pool_runs[at]) }
+  for stay, offered in stay_runs {
+    queues[stay] = Queue(offered, F64(most_rooms(@left, @type_count, stay)))
+  }
+
+  queues
+}
+
+// Prices are rounded down, so that rounding never closes a stay that the solution sells.
+fn rounded_down(values: [List<F64?>], left: RoomGrid) -> BidPrices {
+  claim prices_rooms(result, left)
+
   var bids: BidPrices = []
-  for night, rooms in @left {
+  for night, rooms in left {
     bids.push(List.filled_by(rooms.size, room_type => {
       if rooms[room_type] == 0 { return none }
       some(whole_cents(values[night][room_type] else panic("a room that's left has a price")))

@@ -15,10 +15,12 @@ pub data Plan {
   spare: RoomGrid,          // After the allotments too.
   expected_revenue: i128,
   revenue_ceiling: i128,
+  shared_revenue: i128?,  // If each day's arrivals were priced together.
 }
 
-// Fails if the existing bookings can't all be honored.
-pub fn make(hotel: Hotel) -> Plan {
+// Fails if the existing bookings can't all be honored. `together` prices each day's arrivals as one
+// crowd.
+pub fn make(hotel: Hotel, together: Bool = false) -> Plan {
   // Every booking has its rooms, and they exist.
   claim if succeeds {
     result.booked.size == hotel.bookings.size and every at, booking in hotel.bookings {
@@ -115,7 +117,7 @@ pub fn make(hotel: Hotel) -> Plan {
   left = rooms_left(hotel.rooms, booked) else panic("the bookings fit")
 
   var market = Market.new(hotel, left)
-  bids = market.bid_prices()
+  (bids, shared_revenue) = market.prices(together)
   verdicts = hotel.forecasts.map(forecast => {
     decide(bids, hotel.room_types.size, forecast.stay, forecast.revenue)
   })
@@ -126,7 +128,17 @@ pub fn make(hotel: Hotel) -> Plan {
 
   expected_revenue = market.expected_revenue(allotments)
   revenue_ceiling = market.revenue_ceiling(bids, verdicts)
-  Plan { booked, left, bids, verdicts, allotments, spare, expected_revenue, revenue_ceiling }
+  Plan {
+    booked,
+    left,
+    bids,
+    verdicts,
+    allotments,
+    spare,
+    expected_revenue,
+    revenue_ceiling,
+    shared_revenue,
+  }
 }
 
 spec fn is_at_least(hold: Hold, lowest_type: Int) -> Bool {

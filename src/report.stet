@@ -39,11 +39,17 @@ fn summary(plan: Plan) -> Text {
   open = plan.verdicts.count(verdict => verdict is :open(_))
   booked = plan.booked.sum(hold => hold.rooms())
   upgraded = plan.booked.sum(upgraded_rooms)
+  last_line = if plan.shared_revenue is some(revenue) {
+    "Expected revenue if the rooms are shared: {money(revenue)}"
+  } else {
+    "No allotments could expect more than: {money(plan.revenue_ceiling)}"
+  }
+
   """
     Stays on sale: {open} of {plan.verdicts.size}
     Booked rooms honored: {booked}, of which {upgraded} upgraded
     Expected revenue from the allotments: {money(plan.expected_revenue)}
-    No allotments could expect more than: {money(plan.revenue_ceiling)}
+    {last_line}
 
     """
 }
