@@ -1,29 +1,41 @@
 // The pools that arrive on one day are a crowd. Each may be a long shot, while together they're
 // sure to come, so each is valued as its share of the whole crowd.
-import ./pool { Pool, exact_sum }
+import big { Integer }
+import ./pool { Pool, decimal_places, in_units }
 
-// `pools` has the numbers of the crowd's pools, and `shares` has the share of each. `poisson_mean`
-// is there if they're all Poisson.
-pub data Crowd { pools: List<Size>, shares: List<F64>, deviation: F64, poisson_mean: F64? }
+// A pool's number, and its mean and variance in its crowd's units. Its share is its variance
+// divided by the crowd's.
+pub data Member { pool: Size, mean: Integer, variance: Integer }
 
-// Returns a crowd for each day on which an uncertain pool arrives.
-pub fn crowds_of(pools: [Pool]) -> List<Crowd> {
-  days_of(pools).map((_, members) => {
-    demands = members.map(at => pools[at].demand)
-    deviations = demands.map(demand => demand.deviation else demand.mean.sqrt())
+// A share can be smaller than any float, so the amounts are whole numbers, of which `one` makes 1.
+pub data Crowd { members: List<Member>, variance: Integer, one: Integer, is_poisson: Bool }
 
-    // A deviation can be too small to square, so they're measured against the widest.
-    widest = deviations.max() else panic("a crowd has a pool")
-    variances = deviations.map(deviation => (deviation / widest).powi(2))
-    total = exact_sum(variances)
-    is_poisson = demands.all(demand => demand.deviation is none)
-    Crowd {
-      pools: members,
-      shares: variances.map(variance => variance / total),
-      deviation: widest * total.sqrt(),
-      poisson_mean: if is_poisson { exact_sum(demands.map(demand => demand.mean)) } else { none },
-    }
-  })
+// Returns a crowd for each night on which an uncertain pool arrives.
+pub fn crowds_of(pools: [Pool]) -> Map<Size, Crowd> {
+  var crowds = Map<Size, Crowd>()
+  for day, numbers in days_of(pools) {
+    parts = numbers.flat_map(number => pools[number].parts)
+    places = decimal_places(parts.flat_map(part => [part.mean, part.deviation else 0.0]))
+    members = numbers.map(number => member_of(pools, number, places))
+    var variance = Integer.from_int(0)
+    for member in members { variance = variance.add(member.variance) }
+    is_poisson = parts.all(part => part.deviation is none)
+    crowds[day] = Crowd { members, variance, one: in_units(1.0, 2 * places), is_poisson }
+  }
+
+  crowds
+}
+
+// The rows have `places` decimal places, so a deviation's square has twice as many.
+fn member_of(pools: [Pool], number: Size, places: Size) -> Member {
+  var mean = Integer.from_int(0), variance = Integer.from_int(0)
+  for part in pools[number].parts {
+    guests = in_units(part.mean, 2 * places)
+    mean = mean.add(guests)
+    variance = variance.add(part.deviation.map(each => in_units(each, places).pow(2)) else guests)
+  }
+
+  Member { pool: number, mean, variance }
 }
 
 // The numbers of the pools that aren't certain, by the night on which they arrive.
@@ -49,5 +61,5 @@ fn days_of(pools: [Pool]) -> Map<Size, List<Size>> {
 }
 
 fn is_certain(pool: Pool) -> Bool {
-  pool.demand.deviation is some(deviation) and deviation == 0.0
+  pool.parts.all(part => part.deviation is some(deviation) and deviation == 0.0)
 }

@@ -1,12 +1,14 @@
 // Sets the forecast demand against the rooms that the bookings have left.
+import big { Integer }
 import ./crowd { Crowd, crowds_of }
 import ./demand { Cents, Step }
 import ./hotel { Forecast, Hotel, RoomGrid, Stay }
 import ./inventory { Hold }
 import ./model { Model, Request }
 import ./pool { Pool, pools_of }
+import ./queue { Queue }
 import ./runs { Run }
-import ./sharing { Queue }
+import ./sharing
 import ./simplex { Curve, Piece }
 import ./verdict { BidPrices, Verdict, prices_rooms }
 
@@ -94,23 +96,30 @@ pub fn Market.prices(edit self, together: Bool) -> (BidPrices, i128?) {
 
   // With no crowd of several pools, the model is solved just as it is without sharing. That's where
   // the allotments start from, and another start could break their ties another way.
-  crowds = crowds_of(@pools).filter(crowd => crowd.pools.size > 1)
+  var crowds = crowds_of(@pools)
+  crowds.retain((_, crowd) => crowd.members.size > 1)
   solution = sharing.solve(@left, @type_count, @queues(crowds))
   bids = if crowds.is_empty() { @bid_prices() } else { rounded_down(solution.values, @left) }
   (bids, solution.revenue)
 }
 
 // A pool that's in none of these crowds keeps its whole-room steps.
-fn Market.queues(self, crowds: [Crowd]) -> Map<Stay, Queue> {
-  var pool_runs = @steps.map(steps => steps.map(Run.of_step))
-  for crowd in crowds {
-    for member, shared in runs.of_crowd(crowd, @pools) { pool_runs[crowd.pools[member]] = shared }
+fn Market.queues(self, crowds: Map<Size, Crowd>) -> Map<Stay, Queue> {
+  var shared = Map<Size, List<Run>>()
+  for _, crowd in crowds {
+    revenues = crowd.members.map(member => @pools[member.pool].revenue)
+    for at, steps in runs.of_crowd(crowd, revenues) { shared[crowd.members[at].pool] = steps }
   }
 
-  var stay_runs = Map<Stay, List<Run>>(), queues = Map<Stay, Queue>()
-  for at, pool in @pools { stay_runs.get_or_insert(pool.stay, []).extend(pool_runs[at]) }
-  for stay, offered in stay_runs {
-    queues[stay] = Queue(offered, F64(most_rooms(@left, @type_count, stay)))
+  var stay_pools = Map<Stay, List<Size>>(), queues = Map<Stay, Queue>()
+  for at, pool in @pools { stay_pools.get_or_insert(pool.stay, []).push(at) }
+  for stay, numbers in stay_pools {
+    room = crowds.get(stay.arrival)?.variance else Integer.from_int(1)
+    offered = numbers.flat_map(at => {
+      shared.swap_remove(at) else @steps[at].map(step => Run.of_step(step, room))
+    })
+
+    queues[stay] = Queue(offered, room, most_rooms(@left, @type_count, stay))
   }
 
   queues

@@ -160,6 +160,12 @@ pub fn Model.replace_curve(edit self, stay: Stay, take curve: Curve) {
 // The rooms that a stay is sold, in a solution that may have fractions.
 pub fn Model.fraction_sold(self, stay: Stay) -> F64 { @program.value(@sales_of(stay)) }
 
+// Zooms in on the solution, and returns the amount that each stay's sales are now measured from.
+pub fn Model.zoom(edit self, factor: F64, far: F64) -> Map<Stay, F64> {
+  origins = @program.zoom(factor, far)
+  Map.of(@sales.keys(), stay => (stay, origins[@sales_of(stay)]))
+}
+
 fn Model.sales_of(self, stay: Stay) -> Size { @sales.get(stay) else panic("the stay has a curve") }
 
 // Solves the program in whole rooms, or returns false if the stays that have to be sold can't be.

@@ -5,8 +5,8 @@ import ./demand { Cents, Demand }
 import ./hotel { Forecast, Stay }
 import ./verdict { Verdict }
 
-// `rows` has the numbers of the pool's forecasts, in order, and `means` has the demand of each.
-pub data Pool { stay: Stay, revenue: Cents, demand: Demand, rows: List<Size>, means: List<F64> }
+// `rows` has the numbers of the pool's forecasts, in order, and `parts` has the demand of each.
+pub data Pool { stay: Stay, revenue: Cents, demand: Demand, rows: List<Size>, parts: List<Demand> }
 
 // Returns the pools in the order of their first rows. A row with no demand joins none.
 pub fn pools_of(forecasts: [Forecast]) -> List<Pool> {
@@ -36,7 +36,7 @@ pub fn pools_of(forecasts: [Forecast]) -> List<Pool> {
 
   groups.map(((stay, revenue), rows) => {
     parts = rows.map(row => forecasts[row].demand)
-    Pool { stay, revenue, demand: combined(parts), rows, means: parts.map(part => part.mean) }
+    Pool { stay, revenue, demand: combined(parts), rows, parts }
   })
 }
 
@@ -47,13 +47,7 @@ fn combined(parts: [Demand]) -> Demand {
   if deviations.is_empty() { return Demand { mean } }
 
   poisson = exact_sum(parts.filter(part => part.deviation is none).map(part => part.mean))
-  variance = poisson + deviations.sum(each => each * each)
-  if variance >= F64.smallest_normal() { return Demand { mean, deviation: variance.sqrt() } }
-
-  // These deviations are too small to square, but only a pool that has none is certain.
-  var deviation = poisson.sqrt()
-  for part in deviations { deviation = deviation.hypot(part) }
-  Demand { mean, deviation }
+  Demand { mean, deviation: (poisson + deviations.sum(each => each * each)).sqrt() }
 }
 
 // A pool's rows have the same stay and revenue, and so the same verdict.
@@ -62,7 +56,7 @@ pub fn Pool.verdict(self, verdicts: [Verdict]) -> Verdict { verdicts[@rows[0]] }
 // Shares rooms among the pool's rows, in proportion to their demand. Each gets the whole part of
 // its share, and the rest go one each to the largest remainders, the earlier row first on a tie.
 pub fn Pool.share(self, rooms: Size) -> List<Size> {
-  exact = Decimals.of(@means)
+  exact = Decimals.of(@parts.map(part => part.mean))
   total = exact.total()
   divisions = exact.units.map(units => {
     units.mul_int(rooms).div_rem_floor(total) else panic("a pool has demand")
@@ -81,11 +75,21 @@ pub fn Pool.share(self, rooms: Size) -> List<Size> {
 data Decimals { units: List<Integer>, places: Size }
 
 fn Decimals.of(numbers: [F64]) -> Decimals {
-  written = numbers.map(number => number.decimal_digits() else panic("a demand is finite"))
-  places = max(written.map(((_, exponent)) => -exponent).max() else 0, 0)
-  units = written.map(((digits, exponent)) => power_of_ten(exponent + places).mul_int(digits))
-  Decimals { units, places }
+  places = decimal_places(numbers)
+  Decimals { units: numbers.map(number => in_units(number, places)), places }
 }
+
+// The most decimal places that any of the numbers was written with.
+pub fn decimal_places(numbers: [F64]) -> Size {
+  max(numbers.map(number => -written(number).1).max() else 0, 0)
+}
+
+pub fn in_units(number: F64, places: Size) -> Integer {
+  (digits, exponent) = written(number)
+  power_of_ten(exponent + places).mul_int(digits)
+}
+
+fn written(number: F64) -> (Int, Int) { number.decimal_digits() else panic("a demand is finite") }
 
 fn Decimals.total(self) -> Integer {
   var total = Integer.from_int(0)
@@ -93,7 +97,7 @@ fn Decimals.total(self) -> Integer {
   total
 }
 
-pub fn exact_sum(numbers: [F64]) -> F64 {
+fn exact_sum(numbers: [F64]) -> F64 {
   exact = Decimals.of(numbers)
   exact.total().divide_to_float(power_of_ten(exact.places)) else panic("the sum is finite")
 }

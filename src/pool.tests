@@ -28,12 +28,6 @@ test "a pool is Poisson only if all its rows are" {
     == Demand { mean: 11.0, deviation: 5.0 }
 }
 
-test "a deviation that's too small to square isn't lost" {
-  unit = F64(1).ldexp(each(-530, -700, -1074))
-  parts = [3.0, 4.0].map(units => Demand { mean: 1.0, deviation: units * unit })
-  expect combined(parts) == Demand { mean: 2.0, deviation: 5.0 * unit }
-}
-
 test "a row by itself keeps its demand" (mean: F64) {
   if 0.0 < mean <= F64(demand.max_rooms) { expect pool_with([mean]).demand == Demand { mean } }
 }

@@ -123,6 +123,26 @@ fn magnified(distance: F64, far: F64) -> F64 {
   if distance.abs() <= tolerance { 0.0 } else { far.copysign(distance) }
 }
 
+// Looks `factor` times closer at a solved program whose entries are whole numbers, and cuts each
+// range off at `far`. Returns each variable's new origin, in the new units. These are whole numbers
+// that fit every row, so the change brings no rounding error to a corner that's whole.
+pub fn Program.zoom(edit self, factor: F64, far: F64) -> List<F64> {
+  var origins = @variables.map(variable => (variable.value * factor).round())
+  for row in @rows {
+    origins[row[row.size - 1].index] += row.sum(entry => entry.value * origins[entry.index])
+  }
+
+  for number, edit variable in @variables {
+    origin = origins[number]
+    variable.curve.start = (variable.curve.start * factor - origin).clamp(-far, far)
+    for edit piece in variable.curve.pieces {
+      piece.end = (piece.end * factor - origin).clamp(-far, far)
+    }
+  }
+
+  origins
+}
+
 pub fn Program.curve(self, variable: Size) -> Curve { @variables[variable].curve }
 
 pub fn Program.reshape(edit self, variable: Size, take curve: Curve) {

@@ -36,6 +36,20 @@ test "a preference breaks a tie" {
   expect program.maximize() and is_close(program.value(x), max(preference, 0.0))
 }
 
+test "zooming in finds a third to more digits than a float has" {
+  var program = Program.new(), third = i128(0)
+  x = program.add(Curve.between(0.0, 5.0, 6.0))
+  limit = program.add_sum(terms([(x, 3.0)]), Curve.between(-1.0, 1.0))
+  for _ in 0..5 {
+    expect program.maximize()
+    program.drop_preferences()
+    expect is_close(program.shadow_price(limit), 2.0)
+    third = third * 1_000_000 + program.zoom(1e6, 1e5)[x].to_int_clamped()
+  }
+
+  expect third == 333_333_333_333_333_333_333_333_333_333
+}
+
 // A curve that has zero in its range, and few enough gains that ties are common.
 fn random_curve(edit rng: random.Rng) -> Curve {
   start = -F64(rng.below(2))
