@@ -50,10 +50,10 @@ pub fn Queue.zoom(edit self, factor: Int, shift: F64, far: F64) {
   @far = far
 }
 
-// Where this many slices lie, in the solver's units. What's outside the window is at its edge.
+// Where this many slices lie, in the solver's units.
 fn Queue.position(self, slices: Integer) -> F64 {
   distance = slices.mul(@scale).sub(@origin.mul(@room))
-  (distance.divide_to_float(@room) else F64(distance.sign()) * @far).clamp(-@far, @far)
+  distance.divide_to_float(@room) else F64(distance.sign()) * F64.infinity()
 }
 
 // The number of the run that reaches this position.
@@ -62,7 +62,7 @@ fn Queue.run_at(self, position: F64) -> Size {
 }
 
 pub fn Queue.curve(self) -> Curve {
-  (start, top) = (@position(Integer.from_int(0)), @position(@limit))
+  (start, top) = (max(@position(Integer.from_int(0)), -@far), min(@position(@limit), @far))
   var pieces = List<Piece>()
   for at in @run_at(start + blur)..@runs.size {
     end = min(@position(@ends[at]), top)
