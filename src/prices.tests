@@ -37,6 +37,33 @@ fn busy_hotel(seed: u32) -> Hotel {
   hotel
 }
 
+// A smaller one, in which most pools are uncertain. Guests who pay nothing bring each day's
+// variance up to 3, 6, 12 or more, so that steps often end together, and are otherwise well apart.
+fn crowded_hotel(seed: u32) -> Hotel {
+  var rng = random.new(seed)
+  (nights, types) = (1 + rng.below(4), 1 + rng.below(3))
+  var hotel = random_hotel(edit rng, nights, types, 3)
+  oversell(edit hotel, edit rng, rng.below(3))
+  spacing = if rng.below(2) == 0 { 5000 } else { 2 }
+  for _ in 0..2 + rng.below(6) {
+    wanted = random_stay(edit rng, hotel)
+    revenue = wanted.nights() * spacing * (1 + rng.below(20_000 / spacing))
+    deviation: F64? = if rng.below(3) > 0 { none } else { F64(rng.below(2)) }
+    demand = Demand { mean: F64(rng.below(6)) / 2.0, deviation }
+    hotel.forecasts.push(Forecast { stay: wanted, revenue, demand })
+  }
+
+  for night in 0..nights {
+    variance = arriving(hotel, night).sum(variance_of)
+    var total = 3.0
+    while total < variance { total *= 2.0 }
+    demand = Demand { mean: (2.0 * (total - variance)).round() / 2.0 }
+    hotel.forecasts.push(Forecast { stay: stay(night, 1), revenue: 0, demand })
+  }
+
+  hotel
+}
+
 // One forecast for all the guests who want a stay at one price, and the rows that it stands for.
 data Pooled { forecast: Forecast, rows: List<Int> }
 
@@ -51,7 +78,7 @@ fn pooled(hotel: Hotel) -> List<Pooled> {
     if rows.first() != at { continue }
 
     parts = rows.map(row => hotel.forecasts[row].demand)
-    variance = parts.sum(part => part.deviation.map(spread => spread * spread) else part.mean)
+    variance = parts.sum(variance_of)
     demand = Demand {
       mean: parts.sum(part => part.mean),
       deviation: if parts.all(part => part.deviation is none) { none } else { variance.sqrt() },
@@ -63,13 +90,43 @@ fn pooled(hotel: Hotel) -> List<Pooled> {
   pools
 }
 
+fn variance_of(demand: Demand) -> F64 {
+  demand.deviation.map(spread => spread * spread) else demand.mean
+}
+
+// The demand of each uncertain pool that arrives on this night.
+fn arriving(hotel: Hotel, night: Size) -> List<Demand> {
+  pooled(hotel)
+    .filter(pool => pool.forecast.stay.arrival == night and variance_of(pool.forecast.demand) > 0.0)
+    .map(pool => pool.forecast.demand)
+}
+
 // Every step of every pool, whether or not there could be a room for it.
-fn parties_of(hotel: Hotel) -> List<Party> {
+fn parties_of(hotel: Hotel, together: Bool) -> List<Party> {
   pooled(hotel).map(pool => pool.forecast).flat_map(forecast => {
-    forecast.demand.steps(forecast.revenue, 100).map(step => {
-      Party { stay: forecast.stay, rooms: step.rooms, value: step.value }
+    var demand = forecast.demand, share = 1.0
+    if together and variance_of(demand) > 0.0 {
+      crowd = arriving(hotel, forecast.stay.arrival)
+      variance = crowd.sum(variance_of)
+      share = variance_of(demand) / variance
+      is_poisson = crowd.all(pool => pool.deviation is none)
+      demand = Demand {
+        mean: demand.mean / share,
+        deviation: if is_poisson { none } else { variance.sqrt() },
+      }
+    }
+
+    demand.steps(forecast.revenue, 1000).map(step => {
+      Party { stay: forecast.stay, rooms: F64(step.rooms) * share, value: step.value }
     })
   })
+}
+
+// A drawn hotel, its plan and its steps, both with and without pricing a day's arrivals together.
+fn each_way(seed: u32) -> (Hotel, Plan, List<Party>) {
+  together = each(false, true)
+  hotel = if together { crowded_hotel(seed) } else { busy_hotel(seed) }
+  (hotel, plan.make(hotel, together), parties_of(hotel, together))
 }
 
 fn as_fractions(rooms: RoomGrid) -> List<List<F64>> {
@@ -84,10 +141,10 @@ fn best_after(left: RoomGrid, parties: [Party], changed: Stay, change: F64) -> F
 }
 
 // What the rooms left are worth at their bid prices, plus what each party would pay above them.
-fn worth_at_bid_prices(solved: Plan, parties: [Party]) -> Int {
-  var total = 0
+fn worth_at_bid_prices(solved: Plan, parties: [Party]) -> F64 {
+  var total = 0.0
   for night, bids in solved.bids {
-    for room_type, bid in bids { total += (bid else 0) * solved.left[night][room_type] }
+    for room_type, bid in bids { total += F64((bid else 0) * solved.left[night][room_type]) }
   }
 
   for party in parties {
@@ -99,7 +156,7 @@ fn worth_at_bid_prices(solved: Plan, parties: [Party]) -> Int {
       margin = max(margin, party.value - nights.sum(bids => Int(bids[room_type] else 0)))
     }
 
-    total += margin * party.rooms
+    total += F64(margin) * party.rooms
   }
 
   total
@@ -107,22 +164,26 @@ fn worth_at_bid_prices(solved: Plan, parties: [Party]) -> Int {
 
 // By duality, that worth is never below the most that can be earned, and only the right prices
 // bring it down to that. Rounding them down can add up to a cent for each night that a guest wants.
-test "the bid prices solve the linear program, and the ceiling is its best revenue" (seed: u32) {
-  hotel = busy_hotel(seed)
-  (solved, parties) = (plan.make(hotel), parties_of(hotel))
+test "the bid prices solve the linear program, and the ceiling or the shared revenue is its best" (
+  seed: u32,
+) {
+  (_, solved, parties) = each_way(seed)
   best = best_with_fractions(as_fractions(solved.left), parties)
-  rounding = F64(parties.sum(party => party.rooms * party.stay.nights()))
+  rounding = parties.sum(party => party.rooms * F64(party.stay.nights()))
 
   worth = worth_at_bid_prices(solved, parties)
-  expect best - noise <= F64(worth) <= best + rounding + noise
-  expect best - noise <= F64(solved.revenue_ceiling) and solved.revenue_ceiling <= worth
+  expect best - noise <= worth <= best + rounding + noise
+  if solved.shared_revenue is some(shared) {
+    expect F64(shared).is_near(best, 0.5 + noise)
+  } else {
+    expect best - noise <= F64(solved.revenue_ceiling) <= worth
+  }
 }
 
 test "a bid price lies between what one more room would add and what one fewer would lose" (
   seed: u32,
 ) {
-  hotel = busy_hotel(seed)
-  (solved, parties) = (plan.make(hotel), parties_of(hotel))
+  (_, solved, parties) = each_way(seed)
   best = best_with_fractions(as_fractions(solved.left), parties)
   for night, bids in solved.bids {
     for room_type, price in bids {
@@ -135,8 +196,7 @@ test "a bid price lies between what one more room would add and what one fewer w
 }
 
 test "a closed stay would displace more than it pays, in any room that it could have" (seed: u32) {
-  hotel = busy_hotel(seed)
-  (solved, parties) = (plan.make(hotel), parties_of(hotel))
+  (hotel, solved, parties) = each_way(seed)
   best = best_with_fractions(as_fractions(solved.left), parties)
   for at, forecast in hotel.forecasts {
     if solved.verdicts[at] is :open(_) { continue }
@@ -152,8 +212,7 @@ test "a closed stay would displace more than it pays, in any room that it could 
 
 // The highest total is the rate at which revenue falls, as a little of every room is taken away.
 test "of the prices that solve the program, these have the highest total" (seed: u32) {
-  hotel = busy_hotel(seed)
-  (solved, parties) = (plan.make(hotel), parties_of(hotel))
+  (_, solved, parties) = each_way(seed)
   (rooms, little) = (as_fractions(solved.left), 0.001)
   fewer = rooms.map(night => night.map(count => max(count - little, 0.0)))
   highest = (best_with_fractions(rooms, parties) - best_with_fractions(fewer, parties)) / little
@@ -166,14 +225,18 @@ test "of the prices that solve the program, these have the highest total" (seed:
 // room keep its price from falling. Of the sets that are then left with the highest total, the most
 // that a room can be priced at is the rate at which revenue falls, as a trace more of it is taken.
 test "no bid price could be higher, unless one that's no higher were lower" (seed: u32) {
-  hotel = busy_hotel(seed)
-  (solved, parties) = (plan.make(hotel), parties_of(hotel))
+  (_, solved, parties) = each_way(seed)
   fewer = as_fractions(solved.left).map(night => night.map(count => max(count - 1e-3, 0.0)))
   var floors = List<Party>()
   for night, bids in solved.bids {
     for room_type, price in bids {
       value = price else continue
-      floors.push(Party { stay: stay(night, 1, room_type), rooms: 100, value, can_upgrade: false })
+      floors.push(Party {
+        stay: stay(night, 1, room_type),
+        rooms: 100.0,
+        value,
+        can_upgrade: false,
+      })
     }
   }
 
@@ -198,7 +261,7 @@ test "nights with the same rooms, that are only wanted together, have the same p
     hotel.forecasts.push(Forecast { stay: wanted, revenue: rng.below(100_000), demand })
   }
 
-  bids = plan.make(hotel).bids
+  bids = plan.make(hotel, together: each(false, true)).bids
   takers = List.filled_by(7, night => {
     hotel.forecasts.map(forecast => forecast.stay.arrival <= night < forecast.stay.departure)
   })
@@ -234,8 +297,7 @@ test "a season that's run backward has the same prices, at every size of price" 
 }
 
 test "the expected revenue adds up the steps of the rooms that are allotted" (seed: u32) {
-  hotel = busy_hotel(seed)
-  solved = plan.make(hotel)
+  (hotel, solved, _) = each_way(seed)
   var total = 0
   for pool in pooled(hotel) {
     rooms = pool.rows.sum(row => solved.allotments[row].rooms())
@@ -264,7 +326,66 @@ test "however the Poisson rows are split and ordered, the bid prices stay the sa
   }
 
   rng.shuffle(edit parts)
-  expect plan.make(Hotel { ..hotel, forecasts: parts }).bids == plan.make(hotel).bids
+  together = each(false, true)
+  expect plan.make(Hotel { ..hotel, forecasts: parts }, together).bids
+    == plan.make(hotel, together).bids
+}
+
+test "together, with one room type, the allotments are the best whole rooms of the open stays" (
+  seed: u32,
+) {
+  var hotel = crowded_hotel(seed)
+  hotel = Hotel {
+    ..hotel_with(hotel.rooms.map(night => [night[0]])),
+    forecasts: hotel.forecasts.filter(forecast => forecast.stay.room_type == 0),
+  }
+
+  solved = plan.make(hotel, together: true)
+  var open = copy hotel
+  for at, edit forecast in open.forecasts {
+    if solved.verdicts[at] is not :open(_) { forecast.revenue = 0 }
+  }
+
+  best = best_with_fractions(as_fractions(solved.left), parties_of(open, false))
+  expect F64(solved.expected_revenue).is_near(best, noise)
+}
+
+test "if no crowd has more than one pool, pricing them together changes nothing" (seed: u32) {
+  var hotel = busy_hotel(seed), rng = random.new(seed), has_arrived = Set<Size>()
+  for pool in pooled(hotel) {
+    is_first = not has_arrived.has(pool.forecast.stay.arrival)
+    has_arrived.add(pool.forecast.stay.arrival)
+    for row in pool.rows {
+      deviation: F64? = if is_first and rng.below(2) == 0 { none } else { F64(Int(is_first)) }
+      hotel.forecasts[row].demand.deviation = deviation
+    }
+  }
+
+  solved = plan.make(hotel, together: true)
+  expect Plan { ..solved, shared_revenue: none } == plan.make(hotel)
+  best = best_with_fractions(as_fractions(solved.left), parties_of(hotel, false))
+  expect solved.shared_revenue is some(shared) and F64(shared).is_near(best, 0.5 + noise)
+}
+
+test "together, with room for everyone, no guest is lost or invented" (seed: u32) {
+  var rng = random.new(seed), hotel = hotel_with(List.filled(3, [100_000, 100_000]))
+  for _ in 0..=rng.below(12) {
+    amounts = List.filled_by(2, _ => F64.from_decimal(rng.below(100), -rng.below(12)))
+    demand = Demand {
+      mean: amounts[0],
+      deviation: if rng.below(2) == 0 { none } else { amounts[1] },
+    }
+
+    wanted = random_stay(edit rng, hotel)
+    hotel.forecasts.push(Forecast { stay: wanted, revenue: rng.below(100_000_000), demand })
+  }
+
+  // Rounding moves each step that's in doubt by up to half a cent a room. Those are within nine
+  // deviations of the mean, or twenty rooms in a small crowd.
+  rounding = hotel.forecasts.sum(forecast => 9.0 * variance_of(forecast.demand).sqrt() + 10.0)
+  forecast_revenue = hotel.forecasts.sum(forecast => forecast.demand.mean * F64(forecast.revenue))
+  shared = plan.make(hotel, together: true).shared_revenue else panic("it's priced together")
+  expect F64(shared).is_near(forecast_revenue, rounding)
 }
 
 test "a pool's rooms go to its rows by their demand, and the rest by largest remainder" (

@@ -5,7 +5,7 @@ import ./hotel { Stay }
 const tolerance = 1e-9
 
 // Up to `rooms` guests for a stay, each of whom earns `value`.
-pub data Party { stay: Stay, rooms: Size, value: Int, can_upgrade: Bool = true }
+pub data Party { stay: Stay, rooms: F64, value: Int, can_upgrade: Bool = true }
 
 // One party in one room type.
 data Column { party: Size, room_type: Size }
@@ -22,7 +22,7 @@ pub fn best_with_fractions(rooms: [List<F64>], parties: [Party]) -> F64 {
 
   var rows = List<List<F64>>()
   for at, party in parties {
-    rows.push(limit(columns, F64(party.rooms), column => column.party == at))
+    rows.push(limit(columns, party.rooms, column => column.party == at))
   }
 
   for night, counts in rooms {
@@ -81,5 +81,5 @@ test "solves a textbook program" {
 
 test "splits a room, and never moves a guest down" {
   stay = Stay { arrival: 0, departure: 1, room_type: 1 }
-  expect best_with_fractions([[9.0, 1.0, 0.5]], [Party { stay, rooms: 4, value: 100 }]) == 150.0
+  expect best_with_fractions([[9.0, 1.0, 0.5]], [Party { stay, rooms: 4.0, value: 100 }]) == 150.0
 }
