@@ -4,11 +4,13 @@ import datetime
 import os
 import random
 import subprocess
+import sys
 from decimal import Decimal
 
 FIRST_NIGHT = datetime.date(2027, 1, 1)
+OPTIONS = sys.argv[1:]
 
-# Each of these seasons takes a second or two.
+# Each of these seasons takes a few seconds.
 SECONDS_ALLOWED = 60
 
 
@@ -33,8 +35,12 @@ def write_season(rooms, days, longest, price):
 def expect_plan(**season):
     print(season, flush=True)
     write_season(**season)
-    command = [os.environ["PROGRAM"], "rooms.csv", "forecast.csv"]
+    command = [os.environ["PROGRAM"], "rooms.csv", "forecast.csv", *OPTIONS]
     page = subprocess.check_output(command, text=True, timeout=SECONDS_ALLOWED)
+    if "--together" in OPTIONS:
+        assert page.splitlines()[3].startswith("Expected revenue if the rooms are shared: ")
+        return
+
     revenue, ceiling = (Decimal(line.split()[-1]) for line in page.splitlines()[2:4])
     assert Decimal("0.999") * ceiling <= revenue <= ceiling, (revenue, ceiling)
 

@@ -9,12 +9,14 @@ import math
 import os
 import random
 import subprocess
+import sys
 from decimal import Decimal
 from statistics import NormalDist
 
 TYPES = ["standard", "superior", "deluxe", "suite"]
 ROOMS = [160, 80, 40, 20]
 FIRST_NIGHT = datetime.date(2027, 1, 1)
+OPTIONS = sys.argv[1:]
 
 
 def write(name, header, rows):
@@ -46,9 +48,15 @@ def write_hotel():
     write("forecast.csv", "arrival,nights,room_type,rate,price,demand,deviation", forecasts)
 
 
+def run(*options):
+    """Returns the output, and the seconds of computing that it took."""
+    command = [os.environ["PROGRAM"], "rooms.csv", "forecast.csv", "--bookings", "bookings.csv", *options]
+    before = os.times().children_user
+    return subprocess.check_output(command, text=True), os.times().children_user - before
+
+
 def printed(section):
-    command = [os.environ["PROGRAM"], "rooms.csv", "forecast.csv", "--bookings", "bookings.csv", "--csv", section]
-    return list(csv.DictReader(io.StringIO(subprocess.check_output(command, text=True))))
+    return list(csv.DictReader(io.StringIO(run("--csv", section, *OPTIONS)[0])))
 
 
 def nights_of(row):
@@ -72,16 +80,16 @@ def move_upgrades(counts, row):
         occupy(counts, row, row["room_type"], -int(rooms))
 
 
-def chances(forecast):
+def chances(mean, deviation):
     """Yields the chance that the first room sells, then the second, and so on."""
-    mean = float(forecast["demand"])
-    if not forecast["deviation"]:
-        chance = 1
-        for sold in itertools.count():
-            chance -= math.exp(-mean) * mean**sold / math.factorial(sold)
+    if deviation is None:
+        chance, mass = 1, math.exp(-mean)
+        for count in itertools.count(1):
+            chance -= mass
+            mass *= mean / count
             yield chance
 
-    curve = NormalDist(mean, float(forecast["deviation"]))
+    curve = NormalDist(mean, deviation)
 
     def guests_beyond(rooms):
         return (mean - rooms) * (1 - curve.cdf(rooms)) + curve.variance * curve.pdf(rooms)
@@ -90,9 +98,19 @@ def chances(forecast):
         yield (guests_beyond(sold) - guests_beyond(sold + 1)) * mean / guests_beyond(0)
 
 
-def steps(forecast):
+def variance(forecast):
+    return float(forecast["deviation"]) ** 2 if forecast["deviation"] else float(forecast["demand"])
+
+
+def steps_above(least, forecast, mean, deviation):
     revenue = float(forecast["price"]) * int(forecast["nights"])
-    return list(itertools.takewhile(lambda value: value > 0, (round(revenue * c, 2) for c in chances(forecast))))
+    values = (round(revenue * chance, 2) for chance in chances(mean, deviation))
+    return list(itertools.takewhile(lambda value: value > least, values))
+
+
+def steps(forecast):
+    deviation = float(forecast["deviation"]) if forecast["deviation"] else None
+    return steps_above(0, forecast, float(forecast["demand"]), deviation)
 
 
 write_hotel()
@@ -136,11 +154,35 @@ for (night, name), row in nights.items():
 # By duality, no allotments earn more than the rooms' bid prices plus the steps' margins over them.
 # The two can only be close if both the prices and the allotments are nearly the best.
 earned = 0
-ceiling = sum(float(row["bid_price"]) * int(row["left"]) for row in nights.values() if row["bid_price"] != "full")
-for forecast, row in zip(csv.DictReader(open("forecast.csv")), stays):
+rooms_worth = sum(float(row["bid_price"]) * int(row["left"]) for row in nights.values() if row["bid_price"] != "full")
+ceiling = rooms_worth
+forecasts = list(csv.DictReader(open("forecast.csv")))
+for forecast, row in zip(forecasts, stays):
     values = steps(forecast)
     earned += sum(values[: int(row["allotted"])])
     if row["status"] != "full":
         ceiling += sum(max(value - float(row["bid_total"]), 0) for value in values)
 
-assert 0.9999 * ceiling <= earned <= ceiling + 0.01, (earned, ceiling)
+if "--together" not in OPTIONS:
+    assert 0.9999 * ceiling <= earned <= ceiling + 0.01, (earned, ceiling)
+    sys.exit()
+
+# The same goes for the shared revenue and the shared steps. Here each row is a pool, none is certain, and every
+# crowd has a deviation.
+crowds = collections.Counter()
+for forecast in forecasts:
+    crowds[forecast["arrival"]] += variance(forecast)
+
+ceiling = rooms_worth
+for forecast, row in zip(forecasts, stays):
+    if row["status"] == "open":
+        crowd, cost = crowds[forecast["arrival"]], float(row["bid_total"])
+        share = variance(forecast) / crowd
+        values = steps_above(cost, forecast, float(forecast["demand"]) / share, crowd**0.5)
+        ceiling += share * sum(value - cost for value in values)
+
+(page, seconds), (_, usual_seconds) = run("--together"), run()
+from_allotments, shared = (float(line.split()[-1]) for line in page.splitlines()[2:4])
+assert abs(from_allotments - earned) < 0.01, (from_allotments, earned)
+assert 0.999999 * ceiling <= shared <= ceiling + 0.01, (shared, ceiling)
+assert seconds <= 5 * usual_seconds, (seconds, usual_seconds)
