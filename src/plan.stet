@@ -154,6 +154,12 @@ fn honors(holds: [Hold], wanted: [Booking]) -> Bool {
 
 // Each forecast has a hold for its own nights, which is empty unless the stay is open.
 fn follows(holds: [Hold], forecasts: [Forecast], verdicts: [Verdict]) -> Bool {
+  claim if result {
+    holds.size == forecasts.size and every at, forecast in forecasts {
+      holds[at].stay == forecast.stay and (verdicts[at] is :open(_) or holds[at].by_type.sum() == 0)
+    }
+  }
+
   holds.size == forecasts.size == verdicts.size and every at, forecast in forecasts {
     holds[at].stay == forecast.stay and (verdicts[at] is :open(_) or holds[at].by_type.sum() == 0)
   }
