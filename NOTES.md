@@ -38,6 +38,8 @@ Rules 1 to 11 hold with `--together` too, where rule 9 is about the linear progr
 - A pool's demands are added and compared as decimals, so 0.1 and 0.3 tie for the second of two
   rooms. Where some of its rooms are upgrades, the later rows show them.
 - A pool with any deviation above 0 is uncertain and joins its crowd, however small the deviation.
+- Shares are exact, from the decimals as they're written. So where steps would end just at a night's
+  last room, even a trace of variance decides which of two steps sets the bid price.
 - The shared revenue rounds half a cent up.
 - Steps are rounded to the nearest cent, and bid prices down to a cent. A stay whose revenue equals
   its bid total is open.

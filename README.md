@@ -10,7 +10,7 @@ keep on sale, and how many rooms to allot to each.
 
 That prints [example/plan.txt](example/plan.txt). A room on Tuesday is worth 210.51, so four nights
 at 85 stay on sale, while Tuesday alone at 150 is closed. For one table as CSV, add `--csv nights`,
-`--csv stays` or `--csv upgrades`.
+`--csv stays` or `--csv upgrades`. If the forecast has many small rows, add `--together` (see below).
 
 ## What it reads
 Each file is CSV with a header. Every column below has to be there, and others are ignored, but no
@@ -42,7 +42,8 @@ To weigh a stay that isn't forecast, add it with a demand of 0. It joins no pool
   share, and the rest go one each to the largest remainders, the earlier row first on a tie.
 - **Existing bookings to upgrade,** where a type is oversold.
 - **The allotments' expected revenue,** and a ceiling that no allotments could beat. Any gap comes
-  from rounding to whole rooms and cents.
+  from rounding to whole rooms and cents. With `--together`, the shared revenue takes the ceiling's
+  place.
 
 It exits with 1 if the bookings can't all be honored, with 2 for a mistake in a file or an option,
 and with 3 if it can't write its output.
@@ -50,7 +51,8 @@ and with 3 if it can't write its output.
 A year of 30,000 forecast rows, with four room types and stays of up to a week, takes five to ten
 seconds. With eight types, or stays of a fortnight, it takes from a few seconds to several minutes.
 It can take longer still if many types are so oversold that half of the bookings need an upgrade, or
-if a stay that fills the hotel lasts for many years.
+if a stay that fills the hotel lasts for many years. `--together` takes about twice as long, and
+more if a demand or a deviation has hundreds of decimal places.
 
 ## What a bid price means
 The bid prices are the linear program's shadow prices. Often many sets of them solve it, as when
@@ -72,14 +74,42 @@ stays that it could block. Say that there's one room, and the only demand is a g
 to want it for two nights at 200 a night. Each night is priced at 200.00. So a stay of one night is
 open at 200, although selling it would lose the 400.
 
-Different stays and different prices are still valued apart. If demand is split among many of them,
+Without `--together`, different stays and prices are valued apart. If demand is split among many,
 with less than a guest or so each, every step is a long shot, and the bid prices come out low. With
 10 rooms, and 20 guests expected at 200, the bid price is 199.00, even from a hundred rows of 0.2
 guests. But if those rows' prices run from 200.00 to 200.99, a rate of 50 with 20 guests stays open,
 and is allotted all ten rooms.
 
+## Pricing a day's arrivals together
+Use `--together` when each day has dozens of stays and prices, most with a guest or less. Each is a
+long shot, but together they're sure to come. It works with all the other options.
+
+    out/roomnight example/small-rooms.csv example/small-forecast.csv --together
+
+That prints [example/together.txt](example/together.txt). There are two rooms, a guest each at 200,
+190 and 180, and two at 125. The option raises the bid price from 120.10 to 146.99, which closes the
+rate of 125.
+
+- The pools that arrive on one day are a **crowd**, whatever their length, room type or price, and
+  even if their stay is `full`. A certain pool joins none, and keeps its whole-room steps.
+- A pool's **share** is its variance divided by the crowd's, and each of its steps is for that share
+  of a room. They're valued as usual, but with the pool's mean divided by its share. That demand is
+  Poisson if the whole crowd is, and otherwise has the crowd's deviation. In the example, the guest
+  at 200 has steps of a fifth of a room. The third is valued at 175.07, which is 200 times the chance
+  that at least three of the five come.
+- The linear program uses these steps, so "What a bid price means" is then about them. Allotments are
+  still whole rooms, made from each pool's own whole-room steps, among the stays that are open.
+- The allotments' revenue is far below what a hotel earns by selling whatever is open. So the page
+  gives the **shared revenue** too, which is the most that these steps earn in the linear program.
+
+It has two limits:
+- The shared revenue is a hopeful estimate, and no promise.
+- A forecast of only a few large rows is better priced without the option, since a small dear rate in
+  a large crowd looks surer than it is. Take one room, with 1 guest expected at 400 and 99 at 100.
+  Holding it for the dear guest earns 252.85 on average, but the shared revenue is 384.06.
+
 ## How far to trust it
-**Proved,** of any plan that's made:
+**Proved,** of any plan that's made, with or without `--together`:
 - The rooms left are exactly those that the bookings don't hold. A night has a bid price in each
   room type that has a room left, and in no other.
 - A stay is open if, and only if, its revenue covers the bid prices of all its nights, in one room
@@ -88,7 +118,10 @@ and is allotted all ten rooms.
   `priced_as` is the cheapest that has, or the lowest of those that tie, and `bid_total` is the sum
   of its bid prices.
 - Each row that has demand is in a pool, and a pool has only rows of one stay and price.
-- A pool's steps fall, and none is worth more than the stay pays.
+- A pool's steps fall, and none is worth more than the stay pays. Shared steps are valued in runs,
+  and splitting a run keeps them falling.
+- When pools are sorted into crowds, each uncertain one goes under its own day of arrival and no
+  other, and a certain one under none.
 
 These proofs take the amount of each bid price as given. They start from the hotel as it was read,
 and end at the plan, except that `status`, `priced_as` and `bid_total` are followed into the rows of
@@ -111,8 +144,12 @@ checks, and one that failed would stop the program:
 - That the solver finishes. It's run on seasons that are full of ties, at every size of price.
 - That all the rows of one stay and price are in the same pool, adding up their demand, sharing its
   rooms among them, and that splitting a row changes no bid price.
+- With `--together`: the shares, the sizes and values of the steps, the shared revenue, that no guest
+  is lost or invented, and that crowds of one pool change nothing. The plain simplex method solves
+  small hotels again this way too.
 - The expected revenue, and that the allotments earn close to the ceiling.
 - The chances behind the steps, reading the files and the rest of the printing.
 
 A year's printed tables are also audited against the rules, by a script that works out its own steps
-and finds that the prices and the allotments are within 0.01% of the best, in revenue.
+and finds that the prices and the allotments are within 0.01% of the best, in revenue. With
+`--together`, it finds the prices and the shared revenue within 0.0001% of the best.

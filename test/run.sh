@@ -1,10 +1,13 @@
 #!/bin/sh
-# Tries the built program, $PROGRAM, on the example. It runs in an empty folder.
+# Tries the built program, $PROGRAM, on the examples. It runs in an empty folder.
 set -eu
 example=$(dirname "$0")/../example
 
 "$PROGRAM" "$example/rooms.csv" "$example/forecast.csv" --bookings "$example/bookings.csv" > out
 diff "$example/plan.txt" out
+
+"$PROGRAM" "$example/small-rooms.csv" "$example/small-forecast.csv" --together > out
+diff "$example/together.txt" out
 
 code=0
 "$PROGRAM" "$example/rooms.csv" missing.csv 2> err || code=$?

@@ -1,0 +1,2 @@
+room_type,rank,rooms
+standard,1,2
