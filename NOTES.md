@@ -19,8 +19,8 @@ None.
     rounding.
 11. Nights that have the same rooms left, and that every forecast stay takes either all or none of,
     have the same bid prices, to within a cent.
-12. With `--together`, no guest is lost or invented. With room for everyone, the shared revenue is the
-    sum of each row's demand times its revenue, apart from the rounding of the steps.
+12. With `--together`, no guest is lost or invented. With room for everyone, the shared revenue is
+    the sum of each row's demand times its revenue, apart from the rounding of the steps.
 13. If no crowd has more than one pool, `--together` changes no bid price, status or allotment.
 
 Rules 1 to 11 hold with `--together` too, where rule 9 is about the linear program of shared steps.

@@ -10,7 +10,8 @@ keep on sale, and how many rooms to allot to each.
 
 That prints [example/plan.txt](example/plan.txt). A room on Tuesday is worth 210.51, so four nights
 at 85 stay on sale, while Tuesday alone at 150 is closed. For one table as CSV, add `--csv nights`,
-`--csv stays` or `--csv upgrades`. If the forecast has many small rows, add `--together` (see below).
+`--csv stays` or `--csv upgrades`. If the forecast has many small rows, add `--together` (see
+below).
 
 ## What it reads
 Each file is CSV with a header. Every column below has to be there, and others are ignored, but no
@@ -36,10 +37,10 @@ To weigh a stay that isn't forecast, add it with a demand of 0. It joins no pool
   `full` if the bookings leave no room.
 - **Stays.** `bid_total` adds up the stay's bid prices in `priced_as`, the cheapest room type, its
   own or better, that has a room on all its nights. The stay is `open` if its revenue covers that,
-  `closed` if not, and `full` if there's no such type. `allotted` is the whole rooms held for it, and
-  `upgrades` says how many of those are of a better type. Each row keeps its own line, and a pool's
-  rooms are shown among its rows in proportion to their demand. Each gets the whole part of its
-  share, and the rest go one each to the largest remainders, the earlier row first on a tie.
+  `closed` if not, and `full` if there's no such type. `allotted` is the whole rooms held for it,
+  and `upgrades` says how many of those are of a better type. Each row keeps its own line, and a
+  pool's rooms are shown among its rows in proportion to their demand. Each gets the whole part of
+  its share, and the rest go one each to the largest remainders, the earlier row first on a tie.
 - **Existing bookings to upgrade,** where a type is oversold.
 - **The allotments' expected revenue,** and a ceiling that no allotments could beat. Any gap comes
   from rounding to whole rooms and cents. With `--together`, the shared revenue takes the ceiling's
@@ -95,8 +96,8 @@ rate of 125.
 - A pool's **share** is its variance divided by the crowd's, and each of its steps is for that share
   of a room. They're valued as usual, but with the pool's mean divided by its share. That demand is
   Poisson if the whole crowd is, and otherwise has the crowd's deviation. In the example, the guest
-  at 200 has steps of a fifth of a room. The third is valued at 175.07, which is 200 times the chance
-  that at least three of the five come.
+  at 200 has steps of a fifth of a room. The third is valued at 175.07, which is 200 times the
+  chance that at least three of the five come.
 - The linear program uses these steps, so "What a bid price means" is then about them. Allotments are
   still whole rooms, made from each pool's own whole-room steps, among the stays that are open.
 - The allotments' revenue is far below what a hotel earns by selling whatever is open. So the page
@@ -104,9 +105,9 @@ rate of 125.
 
 It has two limits:
 - The shared revenue is a hopeful estimate, and no promise.
-- A forecast of only a few large rows is better priced without the option, since a small dear rate in
-  a large crowd looks surer than it is. Take one room, with 1 guest expected at 400 and 99 at 100.
-  Holding it for the dear guest earns 252.85 on average, but the shared revenue is 384.06.
+- A forecast of only a few large rows is better priced without the option, since a small dear rate
+  in a large crowd looks surer than it is. Take one room, with 1 guest expected at 400 and 99 at
+  100. Holding it for the dear guest earns 252.85 on average, but the shared revenue is 384.06.
 
 ## How far to trust it
 **Proved,** of any plan that's made, with or without `--together`:
@@ -144,9 +145,9 @@ checks, and one that failed would stop the program:
 - That the solver finishes. It's run on seasons that are full of ties, at every size of price.
 - That all the rows of one stay and price are in the same pool, adding up their demand, sharing its
   rooms among them, and that splitting a row changes no bid price.
-- With `--together`: the shares, the sizes and values of the steps, the shared revenue, that no guest
-  is lost or invented, and that crowds of one pool change nothing. The plain simplex method solves
-  small hotels again this way too.
+- With `--together`: which pools are certain, the shares, the sizes and values of the steps, the
+  shared revenue, that no guest is lost or invented, and that crowds of one pool change nothing. The
+  plain simplex method solves small hotels again this way too.
 - The expected revenue, and that the allotments earn close to the ceiling.
 - The chances behind the steps, reading the files and the rest of the printing.
 
