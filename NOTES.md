@@ -1,7 +1,15 @@
 # Notes
 
 ## Open questions
-None.
+- **Which stays should `--csv limits` keep, when a closed stay lies between open ones?** Say that 1,
+  3 and 4 nights are open, and 2 is closed. Limits of 1 to 4 would sell the closed stay, against
+  rule 1, so some open stays have to go. For now it keeps the unbroken range with the most open
+  stays, here 3 to 4, and the shorter stays on a tie. Demand plays no part, so the stay that's left
+  out can be the busiest. The owner may prefer the range that's expected to earn the most.
+- **What does a length pay, when the forecast skips it?** Limits of 3 to 7 also sell 5 nights, which
+  may have no row, and so no price or status. For now it's taken to pay the lower nightly price of
+  the rate's next shorter and next longer stays. If it wouldn't be open at that, it breaks the range
+  as a closed stay does.
 
 ## Rules that must always hold
 1. A stay is open only if its revenue covers the bid prices of all its nights.
@@ -22,8 +30,13 @@ None.
 12. With `--together`, no guest is lost or invented. With room for everyone, the shared revenue is
     the sum of each row's demand times its revenue, apart from the rounding of the steps.
 13. If no crowd has more than one pool, `--together` changes no bid price, status or allotment.
+14. The limits table has every arrival, room type and rate that's in the forecast, and no other.
+15. It shows a rate as `closed` only if none of its stays for that arrival and room type is open.
+16. Rule 1 holds for every stay within a rate's limits, so none is closed or full. None is longer
+    than the forecast's longest for that arrival, room type and rate.
 
-Rules 1 to 11 hold with `--together` too, where rule 9 is about the linear program of shared steps.
+Rules 1 to 11 and 14 to 16 hold with `--together` too, where rule 9 is about the linear program of
+shared steps.
 
 ## Other rules
 - One run is one hotel.
