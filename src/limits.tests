@@ -1,0 +1,45 @@
+import ./samples { certain, hotel_with, stay }
+import ./verdict { BidPrices, decide }
+
+// The limits that these bid prices give. A night with none is full.
+fn limits_at(bids: BidPrices, take forecasts: List<Forecast>) -> List<Limit> {
+  empty = hotel_with(bids.map(night => night.map(bid => if bid is none { 0 } else { 1 })))
+  verdicts = forecasts.map(row => decide(bids, empty.room_types.size, row.stay, row.revenue))
+  limits_of(Hotel { ..empty, forecasts }, Plan { ..plan.make(empty), bids, verdicts })
+}
+
+// The limits of one rate, whose stays of 1, 2 and more nights are each open (o) or closed (x).
+fn span_for(statuses: Str) -> (Int, Int)? {
+  forecasts = List.filled_by(statuses.size, at => {
+    certain(stay(0, at + 1), (at + 1) * if statuses[at] == 'o' { 100 } else { 99 })
+  })
+
+  span = try limits_at(List.filled(statuses.size, [100]), forecasts)[0].span
+  (span.shortest, span.longest)
+}
+
+test span_for {
+  "o"       => (1, 1)
+  "xxoo"    => (3, 4)
+  "oox"     => (1, 2)
+  "xx"      => none
+  "oxoo"    => (3, 4)
+  "ooxo"    => (1, 2)
+  "oxo"     => (1, 1)
+  "oxooxoo" => (3, 4)
+}
+
+test "each arrival, room type and rate has its own limits, in the order of their first rows" {
+  forecasts = [
+    Forecast { ..certain(stay(1, 1), 100), rate: "web" },
+    Forecast { ..certain(stay(0, 2), 200), rate: "web" },
+    Forecast { ..certain(stay(0, 1, 1), 100), rate: "web" },
+    Forecast { ..certain(stay(0, 1), 99), rate: "flex" },
+    Forecast { ..certain(stay(0, 1), 100), rate: "web" },
+  ]
+
+  limits = limits_at([[100, 100], [100, 100]], forecasts)
+  expect limits.map(limit => limit.product) == forecasts[..4].map(product_of)
+  expect limits.map(limit => limit.span?.shortest) == [1, 1, 1, none]
+  expect limits.map(limit => limit.span?.longest) == [1, 2, 1, none]
+}
