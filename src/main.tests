@@ -499,6 +499,175 @@ test "together, the example's Tuesday is dearer" with scenarios {
   })
 }
 
+const limits_header = "arrival,room_type,rate,min_nights,max_nights,status\n"
+
+test "a dear night gives a cheap rate a shortest stay, and closes a cheaper one" with scenarios {
+  with_tool(() => {
+    write_hotel(
+      "standard,1,10",
+      """
+        2027-03-02,1,standard,flex,220.00,14,
+        2027-03-02,2,standard,flex,220.00,1,
+        2027-03-02,3,standard,flex,220.00,0.5,
+        2027-03-02,4,standard,flex,220.00,0.5,
+        2027-03-02,1,standard,saver,90.00,3,
+        2027-03-02,2,standard,saver,90.00,1,
+        2027-03-02,3,standard,saver,90.00,1,
+        2027-03-02,4,standard,saver,90.00,0.5,
+        2027-03-02,1,standard,tour,50.00,4,
+        2027-03-02,2,standard,tour,50.00,2,
+        """,
+    )
+    expect run_command("rooms forecast --csv limits").stdout == limits_header + """
+      2027-03-02,standard,flex,1,4,open
+      2027-03-02,standard,saver,3,4,open
+      2027-03-02,standard,tour,,,closed
+
+      """
+  })
+}
+
+test "a dear night gives the day before's cheap rate a longest stay" with scenarios {
+  with_tool(() => {
+    write_hotel(
+      "standard,1,6",
+      """
+        2027-03-01,1,standard,flex,150.00,1,
+        2027-03-01,2,standard,flex,150.00,0.5,
+        2027-03-01,3,standard,flex,150.00,0.5,
+        2027-03-01,1,standard,saver,70.00,1,
+        2027-03-01,2,standard,saver,70.00,1,
+        2027-03-01,3,standard,saver,70.00,1,
+        2027-03-02,1,standard,flex,260.00,10,
+        2027-03-02,2,standard,flex,260.00,1,
+        """,
+    )
+    expect run_command("rooms forecast --csv limits").stdout == limits_header + """
+      2027-03-01,standard,flex,1,3,open
+      2027-03-01,standard,saver,1,1,open
+      2027-03-02,standard,flex,1,2,open
+
+      """
+  })
+}
+
+test "limits stop at a full stay, and go under the room type that was asked for" with scenarios {
+  with_tool(() => {
+    write_hotel(
+      "standard,1,4\nsuite,2,2",
+      """
+        2027-03-01,1,standard,flex,150.00,0.2,
+        2027-03-01,2,standard,flex,150.00,0.2,
+        2027-03-01,3,standard,flex,150.00,0.2,
+        2027-03-01,4,standard,flex,150.00,0.2,
+        2027-03-01,1,suite,flex,300.00,0.1,
+        2027-03-01,2,suite,flex,300.00,0.1,
+        2027-03-01,3,suite,flex,300.00,0.1,
+        2027-03-02,1,standard,flex,150.00,0.2,
+        2027-03-02,2,standard,flex,150.00,0.2,
+        2027-03-03,1,standard,flex,150.00,1,
+        2027-03-03,2,standard,flex,150.00,1,
+        """,
+    )
+    write_file("booked", "{booked.lines()[0]}\n2027-03-02,2,standard,4\n2027-03-03,1,suite,1")
+    write_file("repairs", "night,room_type,rooms\n2027-03-03,suite,1\n")
+    expect run_command(
+      "rooms forecast --bookings booked --out-of-service repairs --csv limits"
+    ).stdout == limits_header + """
+      2027-03-01,standard,flex,1,2,open
+      2027-03-01,suite,flex,1,2,open
+      2027-03-02,standard,flex,1,1,open
+      2027-03-03,standard,flex,,,closed
+
+      """
+  })
+}
+
+test "limits follow the forecast's order, and count stays with no demand" with scenarios {
+  with_tool(() => {
+    write_hotel(
+      "standard,1,2",
+      """
+        2027-03-02,3,standard,web,100.00,0,
+        2027-03-01,1,standard,flex,120.00,1,0
+        2027-03-02,1,standard,flex,200.00,5,0
+        2027-03-02,1,standard,web,100.00,2,0
+        2027-03-01,2,standard,flex,120.00,0,
+        2027-03-02,2,standard,staff,99.99,0,
+        2027-03-02,2,standard,web,100.00,0,
+        2027-03-02,3,standard,staff,99.99,0,
+        """,
+    )
+    expect run_command("rooms forecast --csv limits").stdout == limits_header + """
+      2027-03-02,standard,web,2,3,open
+      2027-03-01,standard,flex,1,2,open
+      2027-03-02,standard,flex,1,1,open
+      2027-03-02,standard,staff,3,3,open
+
+      """
+  })
+}
+
+test "limits follow the statuses with --together too" with scenarios {
+  with_tool(() => {
+    write_hotel(
+      "standard,1,2",
+      """
+        2027-03-02,1,standard,flex,200.00,1,
+        2027-03-02,1,standard,corp,190.00,1,
+        2027-03-02,1,standard,"B&B, web",180.00,1,
+        2027-03-02,1,standard,saver,125.00,2,
+        2027-03-02,2,standard,saver,125.00,0,
+        """,
+    )
+    expect run_command("rooms forecast --csv limits").stdout == limits_header + """
+      2027-03-02,standard,flex,1,1,open
+      2027-03-02,standard,corp,1,1,open
+      2027-03-02,standard,"B&B, web",1,1,open
+      2027-03-02,standard,saver,1,2,open
+
+      """
+
+    expect run_command("rooms forecast --together --csv limits").stdout == limits_header + """
+      2027-03-02,standard,flex,1,1,open
+      2027-03-02,standard,corp,1,1,open
+      2027-03-02,standard,"B&B, web",1,1,open
+      2027-03-02,standard,saver,2,2,open
+
+      """
+  })
+}
+
+test "an empty forecast's limits are only the header" with scenarios {
+  with_tool(() => {
+    write_hotel("standard,1,2", "")
+    expect run_command("rooms forecast --csv limits") == CommandResult { stdout: limits_header }
+  })
+}
+
+test "bookings that can't be honored give no limits" with scenarios {
+  with_tool(() => {
+    write_hotel(
+      "standard,1,2",
+      """
+        2027-03-01,1,standard,flex,150.00,1,
+        2027-03-01,2,standard,flex,150.00,1,
+        """,
+    )
+    write_file("booked", "{booked.lines()[0]}\n2027-03-01,2,standard,2\n2027-03-02,1,standard,1")
+    expect run_command("rooms forecast --bookings booked --csv limits") == CommandResult {
+      exit_code: 1,
+      stderr: "roomnight: the existing bookings don't fit on the night of 2027-03-02, even with upgrades\n",
+    }
+  })
+}
+
+test "the help names the limits table" with scenarios {
+  with_tool(() => {
+    expect run_command("--help").stdout.contains("(one of nights, stays, upgrades, limits)")
+  })
+}
+
 test "a reader that goes away ends the tool with 141" with scenarios {
   with_tool(() => {
     process = start_command("rooms forecast")

@@ -3,13 +3,16 @@ import csv
 import unicode { Align }
 import ./hotel { Hotel, Stay }
 import ./inventory { Hold }
+import ./limits { Limit, limits_of }
 import ./plan { Plan }
 import ./verdict { Verdict }
 
-pub table Section | title: Str {
+// A table with no title is left off the page.
+pub table Section | title: Str? {
   nights          | "Bid prices"
   stays           | "Stays"
   upgrades        | "Existing bookings to upgrade"
+  limits          | none
 }
 
 data Table { columns: List<(Text, Align)>, rows: List<List<Text>> = [] }
@@ -19,10 +22,11 @@ fn Table.with_header(self) -> List<List<Text>> { [@columns.map(column => column.
 pub fn page(hotel: Hotel, plan: Plan) -> Text {
   var text = summary(plan)
   for section in Section.all {
+    title = section.title else continue
     contents = table_of(section, hotel, plan)
     if contents.rows.is_empty() { continue }
 
-    text.add("\n{section.title}\n")
+    text.add("\n{title}\n")
     text.add(unicode.format_table(contents.with_header(), contents.columns.map(column => column.1)))
   }
 
@@ -59,6 +63,7 @@ fn table_of(section: Section, hotel: Hotel, plan: Plan) -> Table {
     :nights => nights_table(hotel, plan)
     :stays => stays_table(hotel, plan)
     :upgrades => upgrades_table(hotel, plan)
+    :limits => limits_table(hotel, plan)
   }
 }
 
@@ -181,6 +186,27 @@ fn upgrades_text(hotel: Hotel, hold: Hold) -> Text {
   }
 
   parts.join(", ")
+}
+
+fn limits_table(hotel: Hotel, plan: Plan) -> Table {
+  Table {
+    columns: [
+      ("arrival", :left),
+      ("room_type", :left),
+      ("rate", :left),
+      ("min_nights", :right),
+      ("max_nights", :right),
+      ("status", :left),
+    ],
+    rows: limits_of(hotel, plan).map(limit => limit_cells(hotel, limit)),
+  }
+}
+
+fn limit_cells(hotel: Hotel, limit: Limit) -> List<Text> {
+  product = limit.product
+  (arrival, room_type) = ("{hotel.dates[product.arrival]}", hotel.room_types[product.room_type])
+  span = limit.span else return [arrival, room_type, product.rate, "", "", "closed"]
+  [arrival, room_type, product.rate, "{span.shortest}", "{span.longest}", "open"]
 }
 
 // A total can be too large for a Decimal.

@@ -69,6 +69,16 @@ test "a spreadsheet has one table, and no cell that would run as a formula" {
     """
 }
 
+test "the limits write names as the other tables do, and show a full rate as closed" {
+  expect spreadsheet(:limits, sample(), plan.make(sample())) == """
+    arrival,room_type,rate,min_nights,max_nights,status
+    1970-01-01,twin,flex,1,1,open
+    "1970-01-01","twin","'=saver","","","closed"
+    1970-01-01,twin,long,,,closed
+
+    """
+}
+
 test money {
   0                                       => "0.00"
   -5                                      => "-0.05"
