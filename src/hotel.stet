@@ -14,6 +14,9 @@ pub data Booking { stay: Stay, rooms: Rooms }
 // The demand for a stay at one rate. `revenue` is what one room pays for all its nights.
 pub data Forecast { stay: Stay, rate: Text = "", revenue: Cents, demand: Demand }
 
+// What one room pays for one night.
+pub fn Forecast.price(self) -> Cents { @revenue / @stay.nights() }
+
 // A number of rooms for each night, and within that for each room type.
 pub type RoomGrid = List<List<Rooms>>
 

@@ -1,7 +1,9 @@
 // Gives each rate a shortest and a longest stay. A booking system sells every length between the
 // two, so they can't reach across a stay that isn't open.
-import ./hotel { Forecast, Hotel }
+import ./demand { Cents }
+import ./hotel { Forecast, Hotel, Stay }
 import ./plan { Plan }
+import ./verdict { BidPrices, open_lengths }
 
 // What a booking system sets limits on: a rate, for one arrival and room type.
 pub data Product { arrival: Size, room_type: Size, rate: Text }
@@ -13,18 +15,24 @@ pub data Span { shortest: Int, longest: Int }
 pub data Limit { product: Product, span: Span? }
 
 // One of a product's stays in the forecast.
-data Length { nights: Int, is_open: Bool }
+data Row { stay: Stay, price: Cents, is_open: Bool }
 
 // Returns the products in the order of their first rows.
 pub fn limits_of(hotel: Hotel, plan: Plan) -> List<Limit> {
-  var products = Map<Product, List<Length>>()
-  for row, forecast in hotel.forecasts {
-    length = Length { nights: forecast.stay.nights(), is_open: plan.verdicts[row] is :open(_) }
-    products.get_or_insert(product_of(forecast), []).push(length)
+  var products = Map<Product, List<Row>>()
+  for at, forecast in hotel.forecasts {
+    row = Row {
+      stay: forecast.stay,
+      price: forecast.price(),
+      is_open: plan.verdicts[at] is :open(_),
+    }
+
+    products.get_or_insert(product_of(forecast), []).push(row)
   }
 
-  products.map((product, lengths) => {
-    Limit { product, span: best_span(lengths.sorted_by(length => length.nights)) }
+  products.map((product, rows) => {
+    shortest_first = rows.sorted_by(row => row.stay.nights())
+    Limit { product, span: best_span(plan.bids, hotel.room_types.size, shortest_first) }
   })
 }
 
@@ -37,23 +45,29 @@ fn product_of(forecast: Forecast) -> Product {
 }
 
 // Of the unbroken ranges of open stays, returns the one with the most, and the first on a tie.
-fn best_span(lengths: [Length]) -> Span? {
+fn best_span(bids: BidPrices, type_count: Size, rows: [Row]) -> Span? {
   // The input refuses two forecasts for the same stay and rate.
-  require every at in 1..lengths.size { lengths[at - 1].nights < lengths[at].nights }
+  require every at in 1..rows.size { rows[at - 1].stay.nights() < rows[at].stay.nights() }
 
   var best: Span? = none, most = 0, start = 0
-  for at, length in lengths {
-    if not length.is_open {
+  for at, row in rows {
+    if not row.is_open {
       start = at + 1
       continue
     }
 
-    if start < at and lengths[at - 1].nights + 1 < length.nights { start = at }
+    if start < at and not can_sell_between(bids, type_count, rows[at - 1], row) { start = at }
     if at + 1 - start > most {
       most = at + 1 - start
-      best = Span { shortest: lengths[start].nights, longest: length.nights }
+      best = Span { shortest: rows[start].stay.nights(), longest: row.stay.nights() }
     }
   }
 
   best
+}
+
+// A length that the forecast skips has no price, so it has to be open at the lower of these two.
+fn can_sell_between(bids: BidPrices, type_count: Size, shorter: Row, longer: Row) -> Bool {
+  is_open = open_lengths(bids, type_count, longer.stay, min(shorter.price, longer.price))
+  every nights in shorter.stay.nights() + 1..longer.stay.nights() { is_open[nights - 1] }
 }

@@ -43,3 +43,28 @@ test "each arrival, room type and rate has its own limits, in the order of their
   expect limits.map(limit => limit.span?.shortest) == [1, 1, 1, none]
   expect limits.map(limit => limit.span?.longest) == [1, 2, 1, none]
 }
+
+// The limits of one rate, whose stays are each a number of nights and a price for one night.
+fn span_with_gaps(bids: List<Cents>, stays: List<(Size, Cents)>) -> (Int, Int)? {
+  forecasts = stays.map(((nights, price)) => certain(stay(0, nights), nights * price))
+  span = try limits_at(bids.map(bid => [bid]), forecasts)[0].span
+  (span.shortest, span.longest)
+}
+
+test "limits reach across a skipped length only if it would be open" {
+  expect span_with_gaps([0, 200, 0], [(1, 100), (3, 100)]) == (1, 3)
+  expect span_with_gaps([0, 201, 0], [(1, 100), (3, 100)]) == (1, 1)
+  expect span_with_gaps([0, 0, 301, 0, 0], [(1, 100), (4, 100), (5, 100)]) == (4, 5)
+}
+
+test "a skipped length pays the lower price of the stays on either side" {
+  expect span_with_gaps([0, 201, 0], [(1, 100), (3, 500)]) == (1, 1)
+  expect span_with_gaps([0, 201, 0], [(1, 500), (3, 100)]) == (1, 1)
+  expect span_with_gaps([0, 0, 900, 0], [(1, 1), (2, 300), (4, 300)]) == (1, 4)
+}
+
+test "a skipped length is never an end of the limits, and doesn't count towards the most" {
+  expect span_with_gaps([0, 0, 0, 0, 999], [(2, 100), (5, 100)]) == (2, 2)
+  expect span_with_gaps(List.filled(8, 5), [(1, 5), (4, 5), (5, 4), (6, 5), (7, 5), (8, 5)])
+    == (6, 8)
+}

@@ -638,6 +638,28 @@ test "limits follow the statuses with --together too" with scenarios {
   })
 }
 
+test "limits never sell a stay that loses a dear night, whether or not it's forecast"
+    with scenarios {
+  two_nights = each("2027-03-01,2,standard,saver,100.00,0,", "")
+  with_tool(() => {
+    write_hotel(
+      "standard,1,2",
+      """
+        2027-03-02,1,standard,flex,250.00,5,0
+        2027-03-01,1,standard,saver,100.00,0,
+        2027-03-01,3,standard,saver,100.00,0,
+        2027-03-01,7,standard,saver,100.00,0,
+        {two_nights}
+        """,
+    )
+    expect run_command("rooms forecast --csv limits").stdout == limits_header + """
+      2027-03-02,standard,flex,1,1,open
+      2027-03-01,standard,saver,3,7,open
+
+      """
+  })
+}
+
 test "an empty forecast's limits are only the header" with scenarios {
   with_tool(() => {
     write_hotel("standard,1,2", "")

@@ -92,6 +92,21 @@ pub fn decide(bids: BidPrices, type_count: Size, stay: Stay, revenue: Cents) -> 
   if revenue >= offer.cost { :open(offer) } else { :closed(offer) }
 }
 
+// Says whether the stay would be open at `price` a night, if it ended after one night, after two,
+// and so on. It keeps running totals, since deciding each length afresh is slow for a long stay.
+pub fn open_lengths(bids: BidPrices, type_count: Size, stay: Stay, price: Cents) -> List<Bool> {
+  var is_open = List.filled(stay.nights(), false)
+  for room_type in stay.room_type..type_count {
+    var total = 0
+    for at in 0..stay.nights() {
+      total += bids[stay.arrival + at][room_type] else break
+      if (at + 1) * price >= total { is_open[at] = true }
+    }
+  }
+
+  is_open
+}
+
 fn cheapest_offer(bids: BidPrices, type_count: Size, stay: Stay) -> Offer? {
   claim if result is some(offer) {
     is_cheapest(offer, bids, type_count, stay)

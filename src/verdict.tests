@@ -24,3 +24,13 @@ test "a stay is full if no one type is free on all its nights" {
 test "of types that cost the same, the lowest is offered" {
   expect decide([[9, 5, 5]], 3, stay(0, 1), 5) == :open(Offer { room_type: 1, cost: 5 })
 }
+
+fn lengths_at(wanted: Stay, price: Cents) -> List<Bool> { open_lengths(bids, 2, wanted, price) }
+
+test lengths_at {
+  stay(0, 4), 40    => [true, false, false, false]
+  stay(0, 4), 94    => [true, false, true, false]
+  stay(0, 4), 95    => [true, true, true, false]
+  stay(0, 3, 1), 89 => [false, false, true]
+  stay(2, 2), 999   => [true, false]
+}
