@@ -1,3 +1,4 @@
+import random
 import ./samples { certain, hotel_with, stay }
 import ./verdict { BidPrices, decide }
 
@@ -67,4 +68,60 @@ test "a skipped length is never an end of the limits, and doesn't count towards 
   expect span_with_gaps([0, 0, 0, 0, 999], [(2, 100), (5, 100)]) == (2, 2)
   expect span_with_gaps(List.filled(8, 5), [(1, 5), (4, 5), (5, 4), (6, 5), (7, 5), (8, 5)])
     == (6, 8)
+}
+
+// Decides one length of a product afresh. `prices` has the nightly price of each forecast length.
+fn would_be_open(bids: BidPrices, product: Product, prices: Map<Int, Int>, nights: Size) -> Bool {
+  shorter = prices.keys().filter(other => other <= nights).max() else return false
+  longer = prices.keys().filter(other => other >= nights).min() else return false
+  price = prices
+      .filter_map((other, each) => if other == shorter or other == longer { each } else { none })
+      .min()
+    else panic("it has neighbors")
+  wanted = stay(product.arrival, nights, product.room_type)
+  decide(bids, bids[0].size, wanted, nights * price) is :open(_)
+}
+
+// Tries every pair of forecast lengths as the limits.
+fn slow_span(bids: BidPrices, product: Product, prices: Map<Int, Int>) -> Span? {
+  var allowed = List<Span>()
+  for shortest, _ in prices {
+    for longest, _ in prices {
+      if shortest <= longest and every nights in shortest..longest + 1 {
+        would_be_open(bids, product, prices, nights)
+      } {
+        allowed.push(Span { shortest, longest })
+      }
+    }
+  }
+
+  allowed.min_by(span => {
+    (-prices.count((nights, _) => span.shortest <= nights <= span.longest), span.shortest)
+  })
+}
+
+test "the limits are those that trying every pair of lengths finds" (seed: u32) {
+  var rng = random.new(seed)
+  bids: BidPrices = List.filled_by(9, _ => {
+    List.filled_by(2, _ => if rng.below(15) == 0 {
+      none
+    } else {
+      Cents(rng.below(3) * rng.below(6))
+    })
+  })
+
+  var forecasts = List<Forecast>(), products = Map<Product, Map<Int, Int>>()
+  for _ in 0..rng.below(80) {
+    product = Product { arrival: rng.below(2), room_type: rng.below(2), rate: "{rng.below(2)}" }
+    (nights, price) = (1 + rng.below(8), 1 + rng.below(4))
+    edit prices = products.get_or_insert(product, Map())
+    if prices.has(nights) { continue }
+
+    prices[nights] = price
+    row = certain(stay(product.arrival, nights, product.room_type), nights * price, rng.below(3))
+    forecasts.push(Forecast { ..row, rate: product.rate })
+  }
+
+  expect limits_at(bids, forecasts)
+    == products.map((product, prices) => Limit { product, span: slow_span(bids, product, prices) })
 }

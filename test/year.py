@@ -151,6 +151,16 @@ for (night, name), row in nights.items():
     assert (int(row["left"]), int(row["allotted"])) == (left, allotted[night, name]), row
     assert (row["bid_price"] == "full") == (left == 0), row
 
+# A rate's limits are its longest unbroken range of open stays, or the first of those that tie.
+statuses, expected = collections.defaultdict(dict), []
+for row in stays:
+    statuses[row["arrival"], row["room_type"], row["rate"]][int(row["nights"])] = row["status"]
+for product, by_nights in statuses.items():
+    groups = itertools.groupby(range(1, 8), key=lambda length: by_nights[length] == "open")
+    best = max((list(lengths) for is_open, lengths in groups if is_open), key=len, default=None)
+    expected.append([*product, str(best[0]), str(best[-1]), "open"] if best else [*product, "", "", "closed"])
+assert [list(row.values()) for row in printed("limits")] == expected
+
 # By duality, no allotments earn more than the rooms' bid prices plus the steps' margins over them.
 # The two can only be close if both the prices and the allotments are nearly the best.
 earned = 0
