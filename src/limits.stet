@@ -3,7 +3,7 @@
 import ./demand { Cents }
 import ./hotel { Forecast, Hotel, Stay }
 import ./plan { Plan }
-import ./verdict { BidPrices, open_lengths }
+import ./verdict { BidPrices, Verdict, can_end_after, open_lengths }
 
 // What a booking system sets limits on: a rate, for one arrival and room type.
 pub data Product { arrival: Size, room_type: Size, rate: Text }
@@ -19,21 +19,103 @@ data Row { stay: Stay, price: Cents, is_open: Bool }
 
 // Returns the products in the order of their first rows.
 pub fn limits_of(hotel: Hotel, plan: Plan) -> List<Limit> {
-  var products = Map<Product, List<Row>>()
-  for at, forecast in hotel.forecasts {
-    row = Row {
-      stay: forecast.stay,
-      price: forecast.price(),
-      is_open: plan.verdicts[at] is :open(_),
-    }
-
-    products.get_or_insert(product_of(forecast), []).push(row)
+  // Each product in the forecast is listed once, and no other is.
+  claim every forecast in hotel.forecasts {
+    any limit in result { is_for(limit.product, forecast) }
   }
 
-  products.map((product, rows) => {
-    shortest_first = rows.sorted_by(row => row.stay.nights())
-    Limit { product, span: best_span(plan.bids, hotel.room_types.size, shortest_first) }
+  claim every limit in result {
+    any forecast in hotel.forecasts { is_for(limit.product, forecast) }
+  }
+
+  claim every at, limit in result {
+    every earlier in 0..at { result[earlier].product != limit.product }
+  }
+
+  // A product with an open stay is never closed, and a stay that isn't open is never sold.
+  claim every limit in result {
+    every at, forecast in hotel.forecasts {
+      if is_for(limit.product, forecast) {
+        if plan.verdicts[at] is :open(_) {
+          limit.span is not none
+        } else {
+          not sells(limit.span, forecast.stay.nights())
+        }
+      }
+    }
+  }
+
+  // Both limits are lengths that the forecast has.
+  claim every limit in result {
+    if limit.span is some(span) {
+      span.shortest <= span.longest
+        and (any forecast in hotel.forecasts {
+          is_for(limit.product, forecast) and forecast.stay.nights() == span.shortest
+        })
+        and (any forecast in hotel.forecasts {
+          is_for(limit.product, forecast) and forecast.stay.nights() == span.longest
+        })
+    }
+  }
+
+  // A skipped length that's sold covers its bid prices, at a price that the product is forecast at.
+  claim every limit in result {
+    if limit.span is some(span) {
+      every nights in span.shortest..span.longest + 1 {
+        any forecast in hotel.forecasts {
+          is_for(limit.product, forecast)
+            and (forecast.stay.nights() == nights
+              or can_end_after(
+                plan.bids,
+                hotel.room_types.size,
+                forecast.stay,
+                nights,
+                forecast.revenue / forecast.stay.nights(),
+              ))
+        }
+      }
+    }
+  }
+
+  rows_by_product(hotel.forecasts, plan.verdicts).map((product, rows) => {
+    Limit { product, span: span_of(plan.bids, hotel.room_types.size, rows) }
   })
+}
+
+fn rows_by_product(forecasts: [Forecast], verdicts: [Verdict]) -> Map<Product, List<Row>> {
+  // Each forecast is under its own product, and nothing else is.
+  claim every at, forecast in forecasts {
+    result.get(product_of(forecast)) is some(rows) and rows.has(row_of(forecast, verdicts[at]))
+  }
+
+  claim every product, rows in result {
+    rows.size > 0 and every row in rows {
+      any at, forecast in forecasts {
+        is_for(product, forecast) and row == row_of(forecast, verdicts[at])
+      }
+    }
+  }
+
+  var products = Map<Product, List<Row>>()
+  for at, forecast in forecasts {
+    products.get_or_insert(product_of(forecast), []).push(row_of(forecast, verdicts[at]))
+  }
+
+  products
+}
+
+fn row_of(forecast: Forecast, verdict: Verdict) -> Row {
+  Row { stay: forecast.stay, price: forecast.price(), is_open: verdict is :open(_) }
+}
+
+spec fn is_for(product: Product, forecast: Forecast) -> Bool {
+  forecast.stay.arrival == product.arrival
+    and forecast.stay.room_type == product.room_type
+    and forecast.rate == product.rate
+}
+
+spec fn sells(span: Span?, nights: Int) -> Bool {
+  span is some(lengths) and lengths.shortest <= nights <= lengths.longest
 }
 
 fn product_of(forecast: Forecast) -> Product {
@@ -44,19 +126,73 @@ fn product_of(forecast: Forecast) -> Product {
   }
 }
 
-// Of the unbroken ranges of open stays, returns the one with the most, and the first on a tie.
+// The span's ends are rows, its rows are open, and its other lengths would be at some row's price.
+spec fn is_safe(
+  bids: [List<Cents?>],
+  type_count: Int,
+  rows: [Row],
+  shortest: Int,
+  longest: Int,
+) -> Bool {
+  shortest <= longest
+    and (any row in rows { row.stay.nights() == shortest })
+    and (any row in rows { row.stay.nights() == longest })
+    and (every row in rows {
+      if shortest <= row.stay.nights() <= longest { row.is_open }
+    })
+    and every nights in shortest..longest + 1 {
+      any row in rows {
+        row.stay.nights() == nights or can_end_after(bids, type_count, row.stay, nights, row.price)
+      }
+    }
+}
+
+// The rows may be in any order.
+fn span_of(bids: BidPrices, type_count: Size, rows: [Row]) -> Span? {
+  claim if result is some(span) {
+    is_safe(bids, type_count, rows, span.shortest, span.longest)
+  } else {
+    every row in rows { not row.is_open }
+  }
+
+  best_span(bids, type_count, rows.sorted_by(row => row.stay.nights()))
+}
+
+// Of the unbroken ranges of open stays, returns the one with the most, and the shorter stays on a
+// tie.
 fn best_span(bids: BidPrices, type_count: Size, rows: [Row]) -> Span? {
   // The input refuses two forecasts for the same stay and rate.
   require every at in 1..rows.size { rows[at - 1].stay.nights() < rows[at].stay.nights() }
+  claim if result is some(span) {
+    is_safe(bids, type_count, rows, span.shortest, span.longest)
+  } else {
+    every row in rows { not row.is_open }
+  }
+
+  prove every at, row in rows {
+    every earlier in 0..at { rows[earlier].stay.nights() < row.stay.nights() }
+  }
 
   var best: Span? = none, most = 0, start = 0
   for at, row in rows {
+    invariant 0 <= start <= at
+    invariant if start < at {
+      is_safe(bids, type_count, rows, rows[start].stay.nights(), rows[at - 1].stay.nights())
+    }
+
+    invariant if best is some(span) {
+      is_safe(bids, type_count, rows, span.shortest, span.longest)
+    } else {
+      most == 0 and every earlier in rows[..at] { not earlier.is_open }
+    }
+
     if not row.is_open {
       start = at + 1
       continue
     }
 
     if start < at and not can_sell_between(bids, type_count, rows[at - 1], row) { start = at }
+    prove is_safe(bids, type_count, rows, rows[start].stay.nights(), row.stay.nights())
     if at + 1 - start > most {
       most = at + 1 - start
       best = Span { shortest: rows[start].stay.nights(), longest: row.stay.nights() }
@@ -68,6 +204,12 @@ fn best_span(bids: BidPrices, type_count: Size, rows: [Row]) -> Span? {
 
 // A length that the forecast skips has no price, so it has to be open at the lower of these two.
 fn can_sell_between(bids: BidPrices, type_count: Size, shorter: Row, longer: Row) -> Bool {
+  claim if result {
+    every nights in shorter.stay.nights() + 1..longer.stay.nights() {
+      can_end_after(bids, type_count, longer.stay, nights, longer.price)
+    }
+  }
+
   is_open = open_lengths(bids, type_count, longer.stay, min(shorter.price, longer.price))
   every nights in shorter.stay.nights() + 1..longer.stay.nights() { is_open[nights - 1] }
 }

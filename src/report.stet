@@ -203,6 +203,16 @@ fn limits_table(hotel: Hotel, plan: Plan) -> Table {
 }
 
 fn limit_cells(hotel: Hotel, limit: Limit) -> List<Text> {
+  // The row shows its own limits, and is closed only if there are none.
+  claim {
+    (min_nights, max_nights, status) = (result[3], result[4], result[5])
+    if limit.span is some(span) {
+      min_nights == "{span.shortest}" and max_nights == "{span.longest}" and status == "open"
+    } else {
+      min_nights == "" and max_nights == "" and status == "closed"
+    }
+  }
+
   product = limit.product
   (arrival, room_type) = ("{hotel.dates[product.arrival]}", hotel.room_types[product.room_type])
   span = limit.span else return [arrival, room_type, product.rate, "", "", "closed"]

@@ -92,15 +92,65 @@ pub fn decide(bids: BidPrices, type_count: Size, stay: Stay, revenue: Cents) -> 
   if revenue >= offer.cost { :open(offer) } else { :closed(offer) }
 }
 
+// The stay's first `nights` nights, at `price` each, cover the bid prices of this room type.
+spec fn covers_first(
+  bids: [List<Cents?>],
+  stay: Stay,
+  nights: Int,
+  price: Int,
+  room_type: Int,
+) -> Bool {
+  (every night in stay.arrival..stay.arrival + nights {
+    bid_on(bids, night, room_type) is not none
+  })
+    and nights * price >= range_list(stay.arrival, stay.arrival + nights)
+      .sum(night => Int(bid_on(bids, night, room_type) else 0))
+}
+
+pub spec fn can_end_after(
+  bids: [List<Cents?>],
+  type_count: Int,
+  stay: Stay,
+  nights: Int,
+  price: Int,
+) -> Bool {
+  any room_type in stay.room_type..type_count { covers_first(bids, stay, nights, price, room_type) }
+}
+
 // Says whether the stay would be open at `price` a night, if it ended after one night, after two,
 // and so on. It keeps running totals, since deciding each length afresh is slow for a long stay.
 pub fn open_lengths(bids: BidPrices, type_count: Size, stay: Stay, price: Cents) -> List<Bool> {
+  claim result.size == stay.nights()
+  claim every at, is_open in result {
+    if is_open { can_end_after(bids, type_count, stay, at + 1, price) }
+  }
+
   var is_open = List.filled(stay.nights(), false)
   for room_type in stay.room_type..type_count {
+    invariant is_open.size == stay.nights()
+    invariant every done, open in is_open {
+      if open { can_end_after(bids, type_count, stay, done + 1, price) }
+    }
+
     var total = 0
     for at in 0..stay.nights() {
+      invariant is_open.size == stay.nights()
+      invariant every done, open in is_open {
+        if open { can_end_after(bids, type_count, stay, done + 1, price) }
+      }
+
+      invariant every night in stay.arrival..stay.arrival + at {
+        bid_on(bids, night, room_type) is not none
+      }
+
+      invariant total == range_list(stay.arrival, stay.arrival + at)
+        .sum(night => Int(bid_on(bids, night, room_type) else 0))
+
       total += bids[stay.arrival + at][room_type] else break
-      if (at + 1) * price >= total { is_open[at] = true }
+      if (at + 1) * price >= total {
+        prove covers_first(bids, stay, at + 1, price, room_type)
+        is_open[at] = true
+      }
     }
   }
 
