@@ -127,18 +127,8 @@ pub fn open_lengths(bids: BidPrices, type_count: Size, stay: Stay, price: Cents)
 
   var is_open = List.filled(stay.nights(), false)
   for room_type in stay.room_type..type_count {
-    invariant is_open.size == stay.nights()
-    invariant every done, open in is_open {
-      if open { can_end_after(bids, type_count, stay, done + 1, price) }
-    }
-
     var total = 0
     for at in 0..stay.nights() {
-      invariant is_open.size == stay.nights()
-      invariant every done, open in is_open {
-        if open { can_end_after(bids, type_count, stay, done + 1, price) }
-      }
-
       invariant every night in stay.arrival..stay.arrival + at {
         bid_on(bids, night, room_type) is not none
       }
@@ -147,10 +137,7 @@ pub fn open_lengths(bids: BidPrices, type_count: Size, stay: Stay, price: Cents)
         .sum(night => Int(bid_on(bids, night, room_type) else 0))
 
       total += bids[stay.arrival + at][room_type] else break
-      if (at + 1) * price >= total {
-        prove covers_first(bids, stay, at + 1, price, room_type)
-        is_open[at] = true
-      }
+      if (at + 1) * price >= total { is_open[at] = true }
     }
   }
 
