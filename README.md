@@ -10,8 +10,8 @@ keep on sale, and how many rooms to allot to each.
 
 That prints [example/plan.txt](example/plan.txt). A room on Tuesday is worth 210.51, so four nights
 at 85 stay on sale, while Tuesday alone at 150 is closed. For one table as CSV, add `--csv nights`,
-`--csv stays` or `--csv upgrades`. If the forecast has many small rows, add `--together` (see
-below).
+`--csv stays` or `--csv upgrades`. For a booking system, `--csv limits` gives each rate's shortest
+and longest stay. If the forecast has many small rows, add `--together`. Both are explained below.
 
 ## What it reads
 Each file is CSV with a header. Every column below has to be there, and others are ignored, but no
@@ -54,6 +54,32 @@ seconds. With eight types, or stays of a fortnight, it takes from a few seconds 
 It can take longer still if many types are so oversold that half of the bookings need an upgrade, or
 if a stay that fills the hotel lasts for many years. `--together` takes about twice as long, and
 more if a demand or a deviation has hundreds of decimal places.
+
+## Each rate's shortest and longest stay
+A booking system takes a shortest and a longest stay for each arrival, room type and rate, and sells
+any stay within them. `--csv limits` prints those, from the statuses in the stays table. It works
+with all the other options, and isn't on the page.
+
+    out/roomnight example/small-rooms.csv example/lengths-forecast.csv --csv limits
+
+That prints [example/limits.csv](example/limits.csv):
+
+    arrival,room_type,rate,min_nights,max_nights,status
+    2027-03-01,standard,saver,3,4,open
+    2027-03-02,standard,flex,1,2,open
+    2027-03-02,standard,tour,,,closed
+
+- There's a line for each arrival, room type and rate, in the order in which they first appear in
+  the forecast. The room type is the one that was asked for, however the stay is priced.
+- Both limits are open stays in the forecast, whether or not they have demand or rooms allotted. If
+  none is open, both are blank and the status is `closed`, even if they're all `full`.
+- **The limits never take in a closed stay, so they can leave out an open one.** Above, Tuesday is
+  worth 250.00, so Monday's saver at 100 a night is open for 1, 3 and 4 nights, and closed for 2.
+  Limits of 1 to 4 would sell the two nights at a loss. The unbroken range with the most open stays
+  is kept, or on a tie the one with the shorter stays.
+- A length that the forecast skips, such as 5 nights between rows for 3 and 7, is weighed at the
+  lower nightly price of those two rows. If it wouldn't be open, it breaks the range too. To give it
+  a price of its own, add it with a demand of 0.
 
 ## What a bid price means
 The bid prices are the linear program's shadow prices. Often many sets of them solve it, as when
@@ -123,10 +149,15 @@ It has two limits:
   and splitting a run keeps them falling.
 - When pools are sorted into crowds, each uncertain one goes under its own day of arrival and no
   other, and a certain one under none.
+- The limits list each arrival, room type and rate in the forecast once, and no other. A rate is
+  closed if, and only if, none of its stays is open. Otherwise both limits are lengths that it's
+  forecast for, and each of its forecast stays within them is open. Any other length within them
+  covers its bid prices, at the nightly price of some row for that arrival, room type and rate.
 
 These proofs take the amount of each bid price as given. They start from the hotel as it was read,
 and end at the plan, except that `status`, `priced_as` and `bid_total` are followed into the rows of
-the stays table. Writing an amount as text is only tested, and so is that a plan is made at all.
+the stays table, and each rate's limits into the last three cells of its row. Writing an amount as
+text is only tested, and so is that a plan is made at all.
 
 **Checked on every run,** in whole numbers. It's proved that no plan is made without passing these
 checks, and one that failed would stop the program:
@@ -148,6 +179,9 @@ checks, and one that failed would stop the program:
 - With `--together`: which pools are certain, the shares, the sizes and values of the steps, the
   shared revenue, that no guest is lost or invented, and that crowds of one pool change nothing. The
   plain simplex method solves small hotels again this way too.
+- The order of the limits, that they keep the most open stays, how a tie is settled, and that a
+  skipped length is weighed at its neighbors' lower price. These are compared with trying every pair
+  of lengths.
 - The expected revenue, and that the allotments earn close to the ceiling.
 - The chances behind the steps, reading the files and the rest of the printing.
 

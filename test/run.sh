@@ -9,6 +9,9 @@ diff "$example/plan.txt" out
 "$PROGRAM" "$example/small-rooms.csv" "$example/small-forecast.csv" --together > out
 diff "$example/together.txt" out
 
+"$PROGRAM" "$example/small-rooms.csv" "$example/lengths-forecast.csv" --csv limits > out
+diff "$example/limits.csv" out
+
 code=0
 "$PROGRAM" "$example/rooms.csv" missing.csv 2> err || code=$?
 test "$code" = 2
