@@ -142,22 +142,29 @@ It has two limits:
 - A stay is open if, and only if, its revenue covers the bid prices of all its nights, in one room
   type that's no lower than its own.
 - A stay is `full` if, and only if, no such type has a room left on all its nights. Otherwise
-  `priced_as` is the cheapest that has, or the lowest of those that tie, and `bid_total` is the sum
-  of its bid prices.
-- Each row that has demand is in a pool, and a pool has only rows of one stay and price.
-- A pool's steps fall, and none is worth more than the stay pays. Shared steps are valued in runs,
-  and splitting a run keeps them falling.
-- When pools are sorted into crowds, each uncertain one goes under its own day of arrival and no
-  other, and a certain one under none.
-- The limits list each arrival, room type and rate in the forecast once, and no other. A rate is
-  closed if, and only if, none of its stays is open. Otherwise both limits are lengths that it's
-  forecast for, and each of its forecast stays within them is open. Any other length within them
-  covers its bid prices, at the nightly price of some row for that arrival, room type and rate.
+  `priced_as` is the cheapest type that does, or the lowest of those that tie, and `bid_total` is
+  the sum of its bid prices.
 
-These proofs take the amount of each bid price as given. They start from the hotel as it was read,
-and end at the plan, except that `status`, `priced_as` and `bid_total` are followed into the rows of
-the stays table, and each rate's limits into the last three cells of its row. Writing an amount as
-text is only tested, and so is that a plan is made at all.
+**Proved of the limits:**
+- They list each arrival, room type and rate in the forecast once, and no other.
+- A rate is closed if, and only if, none of its stays is open.
+- An open rate's two limits are lengths in its forecast, and each of its forecast stays within them
+  is open. That the range with the most open stays is kept is only tested.
+- A length within them that the forecast skips would be open at the rate's highest nightly price for
+  that arrival and room type. That it's open at its neighbors' lower price is only tested.
+
+**Proved of pools, steps and crowds,** as they're made. That they then reach the solver, with none
+lost or counted twice, is only tested.
+- Each row that has demand is in a pool, and a pool has only rows of one stay and price.
+- A pool's steps never rise, and none is worth more than the stay pays, with `--together` too.
+- Each uncertain pool is sorted into the crowd for its own day of arrival and no other, and a
+  certain pool into none.
+
+No proof says that a bid price is the right amount. Nor do the proofs cover reading the files, which
+includes taking off the rooms that are out of service, or that a plan is made at all. Of the
+printing, they cover only which values go in `status`, `priced_as` and `bid_total` in the stays
+table, and in `min_nights`, `max_nights` and `status` in a line of the limits. The rest is only
+tested, including each line's date and names, and writing an amount as text.
 
 **Checked on every run,** in whole numbers. It's proved that no plan is made without passing these
 checks, and one that failed would stop the program:
@@ -179,11 +186,10 @@ checks, and one that failed would stop the program:
 - With `--together`: which pools are certain, the shares, the sizes and values of the steps, the
   shared revenue, that no guest is lost or invented, and that crowds of one pool change nothing. The
   plain simplex method solves small hotels again this way too.
-- The order of the limits, that they keep the most open stays, how a tie is settled, and that a
-  skipped length is weighed at its neighbors' lower price. These are compared with trying every pair
-  of lengths.
+- The order of the limits, and which range they keep. These are compared with trying every pair of
+  lengths.
 - The expected revenue, and that the allotments earn close to the ceiling.
-- The chances behind the steps, reading the files and the rest of the printing.
+- The chances behind the steps.
 
 A year's printed tables are also audited against the rules, by a script that works out its own steps
 and finds that the prices and the allotments are within 0.01% of the best, in revenue. With
