@@ -1,5 +1,101 @@
 # Reviews
 
+## 2027-01-09, a second look, at cfbad27
+
+Two more bugs were found. The code is the same as in the review below, so its bug still stands.
+
+### Bug 1: a year of stays by the week gave no plan in 35 minutes
+
+An apartment hotel has 113 rooms in four types, and sells one to four weeks at two rates. This
+script prints its forecast of 11,680 rows, all well within the input's limits:
+
+    import datetime, random
+    rng = random.Random(2)
+    print("arrival,nights,room_type,rate,price,demand,deviation")
+    for day in range(365):
+        arrival = datetime.date(2027, 3, 1) + datetime.timedelta(day)
+        for nights in 7, 14, 21, 28:
+            for rank, rooms in enumerate([60, 30, 15, 8]):
+                for rate, share in ("flex", 1), ("saver", 0.8):
+                    demand = rooms / 70 * 0.9 * rng.uniform(0.4, 1.6)
+                    price = (100 + 40 * rank) * share * rng.uniform(0.9, 1.1)
+                    print(f"{arrival},{nights},t{rank},{rate},{price:.2f},{demand:.3f},")
+
+    rooms.csv
+    room_type,rank,rooms
+    t0,0,60
+    t1,1,30
+    t2,2,15
+    t3,3,8
+
+Run `roomnight rooms.csv forecast.csv`, with no bookings or options.
+
+- **The right answer:** a plan, in seconds or at worst the "several minutes" that README.md allows
+  for 30,000 rows of longer stays. The same files take 20 to 40 s with `--together`, which README.md
+  says is the slower way. The first 180 days alone take 4 s.
+- **What it did:** the released build kept a core busy and printed nothing, until I stopped it after
+  35 minutes. I don't know whether it would ever finish.
+
+It isn't one unlucky draw. Of the seeds 1 to 9, seven ran past 150 s. Seed 1 finished in 6 minutes,
+seed 9 in 90 s and seed 3 in 20 s. With seed 2, the first 270 days take about a minute, and
+reversing the rows also ran past 150 s.
+
+### Bug 2: the allotments can miss revenue that whole rooms would earn
+
+    rooms.csv                 forecast.csv
+    room_type,rank,rooms      arrival,nights,room_type,rate,price,demand,deviation
+    standard,1,1              2027-03-01,3,deluxe,flex,150,1,0
+    deluxe,2,1                2027-03-02,5,standard,flex,100,1,0
+    suite,3,1                 2027-03-03,6,deluxe,flex,150,1,0
+                              2027-03-06,3,standard,flex,200,1,0
+                              2027-03-08,3,suite,flex,300,1,0
+
+Run `roomnight rooms.csv forecast.csv`.
+
+- **The right answer:** 2900.00, which is the ceiling that it prints. Allot a room to each of the
+  last four rows, with the guest of 2 March in the suite. The program finds just that plan if the
+  first row is deleted. README.md says that any gap below the ceiling "comes from rounding to whole
+  rooms and cents", but here whole rooms leave no gap.
+- **What it did:** it allotted 2450.00, which is 16% less. The certain guest of 3 March, who pays
+  900.00, is `open` but has no room, while the suite is empty from 1 to 7 March.
+
+The order of the rows can decide it too. With one standard room and one suite, this forecast earns
+2900.00, and with its first two rows swapped it earns 2450.00:
+
+    arrival,nights,room_type,rate,price,demand,deviation
+    2027-03-01,2,standard,flex,250,1,0
+    2027-03-01,5,standard,flex,150,1,0
+    2027-03-02,2,suite,flex,250,1,0
+    2027-03-03,4,suite,flex,300,1,0
+    2027-03-04,4,standard,flex,300,1,0
+
+It's rare, and usually small: I searched for these two. Of 2,000 drawn fortnights with certain
+demand, in hotels of 7 to 35 rooms, 14 fell short of the best whole rooms, by at most 0.6%.
+
+### For the owner to decide
+- **A rate's name can change in the table that a booking system loads.** `--csv limits` writes the
+  rate `+BB` as `'+BB`, as NOTES.md and the ticket ask, to keep a spreadsheet from running it. A
+  booking system wouldn't know that name. Should the limits keep names as they are?
+
+### What was tried
+- **Prices:** 9,670 small hotels with bookings and rooms out of service, half with `--together`,
+  were solved again by a separate program with its own steps. Every bid price matched to the cent,
+  evenness included, and so did the shared revenue.
+- **Allotments:** 32,000 hotels with certain demand were compared with the best in whole rooms,
+  which found bug 2.
+- **Bookings that fit only if rooms may be split,** which the review below couldn't find: five sets
+  of 16 to 120 bookings were built, and each was refused within 5 s. So was the smallest, before or
+  after a tight year. A separate search agreed that some 80,000 other tight sets fit.
+- **Upgrades:** nobody was upgraded past a free type, in 2,400 seasons of up to 12 types, or in
+  1,865 years that repeat a fortnight whose best placing splits rooms.
+- **Time:** 48 runs of a year of README.md's size, with flat, tied, certain or 17-digit demand, in
+  hotels of 11 and 300 rooms, took 4 to 70 s. Stays of every length up to a fortnight took 90 s or
+  so, and 30,000 rows spread over three years took 2 to 4 minutes (over 170 s with `--together`,
+  when stopped).
+- **Files and options:** prices with commas, signs or exponents, dates with times and zones, `NA`,
+  stray quotes, semicolons, UTF-16, two files joined, files given in the wrong place, and escape
+  codes in names. Each was read rightly or refused.
+
 ## 2027-01-09, at 444093f
 
 One small bug was found, in a tie between upgrades. Nothing panicked or hung.
