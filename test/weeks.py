@@ -4,9 +4,11 @@ import datetime
 import os
 import random
 import subprocess
+import sys
 
 FIRST_NIGHT = datetime.date(2027, 3, 1)
 ROOMS = [60, 30, 15, 8]
+SEEDS = [int(seed) for seed in sys.argv[1:]] or [2]
 
 # Each year takes under half a minute alone.
 SECONDS_ALLOWED = 150
@@ -40,4 +42,12 @@ def bid_prices(rows):
     return [line.split(",")[-1] for line in table.splitlines()[1:]]
 
 
-assert len(bid_prices(draw_year(random.Random(2)))) == (365 + 27) * len(ROOMS)
+# Only one set of prices is the most even. Rounding error that grew would differ with the order of the rows.
+for seed in SEEDS:
+    print("seed", seed, flush=True)
+    rng = random.Random(seed)
+    rows = draw_year(rng)
+    prices = bid_prices(rows)
+    assert len(prices) == (365 + 27) * len(ROOMS)
+    rng.shuffle(rows)
+    assert bid_prices(rows) == prices
