@@ -50,7 +50,8 @@ It exits with 1 if the bookings can't all be honored, with 2 for a mistake in a 
 and with 3 if it can't write its output.
 
 A year of 30,000 forecast rows, with four room types and stays of up to a week, takes five to ten
-seconds. With eight types, or stays of a fortnight, it takes from a few seconds to several minutes.
+seconds. A year of 12,000 rows, with stays of one to four weeks, takes ten to thirty. With eight
+types, or stays of every length up to a fortnight, it takes from a few seconds to several minutes.
 It can take longer still if many types are so oversold that half of the bookings need an upgrade, or
 if a stay that fills the hotel lasts for many years. `--together` takes about twice as long, and
 more if a demand or a deviation has hundreds of decimal places.
@@ -180,7 +181,8 @@ checks, and one that failed would stop the program:
 - That bookings are refused only when they can't fit, and upgraded only past types that are sold
   out. In small hotels over a week, trying every placing finds none with fewer upgraded nights. Over
   many tight weeks there can be more than are needed.
-- That the solver finishes. It's run on seasons that are full of ties, at every size of price.
+- That the solver finishes. It's run on seasons that are full of ties, at every size of price, and
+  on years of stays by the week, whose prices have to be the same in any order of rows.
 - That all the rows of one stay and price are in the same pool, adding up their demand, sharing its
   rooms among them, and that splitting a row changes no bid price.
 - With `--together`: which pools are certain, the shares, the sizes and values of the steps, the

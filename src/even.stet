@@ -21,6 +21,7 @@ data Limit { variable: Size, given_up: Size }
 // They have no gain of their own, and can only be held back by the top of their range.
 pub fn prices(take program: Program, limited: [Size]) -> Map<Size, F64> {
   program.magnify(far)
+  own_variables = program.variable_count()
   var prices = Map.of(limited, variable => (variable, 0.0)), rising = List<Limit>()
   for variable in limited {
     if program.curve(variable).pieces[0].end > 0.0 { continue }
@@ -34,6 +35,12 @@ pub fn prices(take program: Program, limited: [Size]) -> Map<Size, F64> {
   program.drop_preferences()
   while not rising.is_empty() {
     program.carry_on()
+
+    // A variable that moved breaks even at every set of prices that reaches this level. Unless it's
+    // held to that, later rounds have to make room for it by repeating this round's moves many
+    // times over. That multiplies the level's rounding error, in round after round.
+    for variable in 0..own_variables { program.free_if_moved(variable, far) }
+
     level = -program.shadow_price(total)
     most = rising.map(limit => -program.value(limit.given_up)).max() else panic("one is rising")
     for limit in replace(edit rising, []) {

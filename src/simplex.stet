@@ -13,6 +13,9 @@ pub const tolerance = 1e-7
 const preference_share = 1e-9
 const tie_share = 1e-14
 
+// A variable that's this far from a corner isn't there by rounding error.
+const least_move = 100.0 * tolerance
+
 const pivots_between_refreshes = 100
 
 // Up to `end`, each unit earns `gain`.
@@ -123,6 +126,16 @@ fn magnified(distance: F64, far: F64) -> F64 {
   if distance.abs() <= tolerance { 0.0 } else { far.copysign(distance) }
 }
 
+// If a magnified program's solution has moved this variable, lets it go `far` either way at its
+// present gain. That holds its price at that gain from then on.
+pub fn Program.free_if_moved(edit self, number: Size, far: F64) {
+  edit variable = @variables[number]
+  if variable.is_basic and variable.value.abs() > least_move {
+    variable.curve = Curve.between(-far, far, variable.curve.pieces[variable.at].gain)
+    variable.at = 0
+  }
+}
+
 // Looks `factor` times closer at a solved program whose entries are whole numbers, and cuts each
 // range off at `far`. Returns each variable's new origin, in the new units. These are whole numbers
 // that fit every row, so the change brings no rounding error to a corner that's whole.
@@ -142,6 +155,8 @@ pub fn Program.zoom(edit self, factor: F64, far: F64) -> List<F64> {
 
   origins
 }
+
+pub fn Program.variable_count(self) -> Size { @variables.size }
 
 pub fn Program.curve(self, variable: Size) -> Curve { @variables[variable].curve }
 
