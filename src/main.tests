@@ -660,6 +660,25 @@ test "limits never sell a stay that loses a dear night, whether or not it's fore
   })
 }
 
+test "a week in February with no demand doesn't change which booking is upgraded in March"
+    with scenarios {
+  with_tool(() => {
+    write_hotel(
+      "standard,1,1\nsuite,2,1",
+      "2027-03-01,1,suite,flex,1000.00,1,0\n2027-02-15,7,standard,whatif,100.00,0,",
+    )
+    write_file("booked", "{booked.lines()[0]}\n2027-03-01,2,standard,1\n2027-03-02,2,standard,1")
+    expect run_command("rooms forecast --bookings booked --csv stays").stdout == stays_header + """
+      2027-03-01,1,suite,flex,1000.00,1000.00,0.00,suite,open,1,
+      2027-02-15,7,standard,whatif,700.00,0.00,700.00,standard,open,0,
+
+      """
+
+    expect run_command("rooms forecast --bookings booked --csv upgrades").stdout
+      == "arrival,nights,room_type,rooms,upgrades\n2027-03-02,2,standard,1,1 to suite\n"
+  })
+}
+
 test "an empty forecast's limits are only the header" with scenarios {
   with_tool(() => {
     write_hotel("standard,1,2", "")
