@@ -34,8 +34,12 @@
 15. It shows a rate as `closed` only if none of its stays for that arrival and room type is open.
 16. Rule 1 holds for every stay within a rate's limits, so none is closed or full. None is longer
     than the forecast's longest for that arrival, room type and rate.
+17. Weighing a stay changes no other stay's line. A row with no demand brings its own line and
+    nights, and counts in its own rate's limits. It changes no other bid price, status or allotment,
+    and no total of revenue.
+18. Which bookings are upgraded doesn't depend on the forecast, even on a tie.
 
-Rules 1 to 11 and 14 to 16 hold with `--together` too, where rule 9 is about the linear program of
+Rules 1 to 11 and 14 to 18 hold with `--together` too, where rule 9 is about the linear program of
 shared steps.
 
 ## Other rules

@@ -31,6 +31,8 @@ called, and the steps are made for the pool. Their means add up. The pool is Poi
 deviation is blank. Otherwise the variances add up too, and a blank row's variance is its mean.
 
 To weigh a stay that isn't forecast, add it with a demand of 0. It joins no pool and takes no rooms.
+It gets its own line and nights, and counts in its own rate's limits, but changes no other bid
+price, status or allotment, and no total of revenue.
 
 ## What it prints
 - **Bid prices.** For each night and room type, the least that a sale should earn (see below). It's
@@ -41,7 +43,8 @@ To weigh a stay that isn't forecast, add it with a demand of 0. It joins no pool
   and `upgrades` says how many of those are of a better type. Each row keeps its own line, and a
   pool's rooms are shown among its rows in proportion to their demand. Each gets the whole part of
   its share, and the rest go one each to the largest remainders, the earlier row first on a tie.
-- **Existing bookings to upgrade,** where a type is oversold.
+- **Existing bookings to upgrade,** where a type is oversold. The forecast plays no part in which
+  they are, even on a tie.
 - **The allotments' expected revenue,** and a ceiling that no allotments could beat. Any gap comes
   from rounding to whole rooms and cents. With `--together`, the shared revenue takes the ceiling's
   place.
@@ -181,6 +184,8 @@ checks, and one that failed would stop the program:
 - That bookings are refused only when they can't fit, and upgraded only past types that are sold
   out. In small hotels over a week, trying every placing finds none with fewer upgraded nights. Over
   many tight weeks there can be more than are needed.
+- That the forecast doesn't change which bookings are upgraded, and that a row with no demand
+  changes no other line or total.
 - That the solver finishes. It's run on seasons that are full of ties, at every size of price, and
   on years of stays by the week, whose prices have to be the same in any order of rows.
 - That all the rows of one stay and price are in the same pool, adding up their demand, sharing its

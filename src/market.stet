@@ -34,7 +34,7 @@ pub fn Market.new(hotel: Hotel, left: RoomGrid) -> Market {
   })
 
   var curves = Map<Stay, Curve>()
-  for stay, ranked in rank_steps(hotel.forecasts, pools, steps) { curves[stay] = curve_of(ranked) }
+  for stay, ranked in rank_steps(pools, steps) { curves[stay] = curve_of(ranked) }
   model = Model.new(left, type_count, curves)
   Market { forecasts: hotel.forecasts, left, type_count, pools, steps, model }
 }
@@ -54,15 +54,11 @@ fn most_rooms(left: RoomGrid, type_count: Size, stay: Stay) -> Size {
 data RateStep { pool: Size, step: Step }
 
 // Rates for the same stay compete for the same rooms, so their steps are merged, the best first.
-// Every forecast's stay is listed, even if it has no pool.
-fn rank_steps(
-  forecasts: [Forecast],
-  pools: [Pool],
-  steps: [List<Step>],
-) -> Map<Stay, List<RateStep>> {
-  var ranked = Map.of(forecasts, forecast => (forecast.stay, List<RateStep>()))
+// A stay that has no pool isn't listed, so a row with no demand never reaches the solver.
+fn rank_steps(pools: [Pool], steps: [List<Step>]) -> Map<Stay, List<RateStep>> {
+  var ranked = Map<Stay, List<RateStep>>()
   for at, pool in pools {
-    edit merged = ranked.get(pool.stay) else panic("a pool is made of forecasts")
+    edit merged = ranked.get_or_insert(pool.stay, [])
     for step in steps[at] { merged.push(RateStep { pool: at, step }) }
   }
 
@@ -147,7 +143,7 @@ fn whole_cents(price: F64) -> Cents {
 
 // Shares out whole rooms among the open stays. There's a verdict and a hold for each forecast.
 pub fn Market.allot(edit self, verdicts: [Verdict]) -> List<Hold> {
-  var ranked = rank_steps(@forecasts, @pools, @steps)
+  var ranked = rank_steps(@pools, @steps)
   for stay, edit rates in ranked {
     rates.retain(rate => @pools[rate.pool].verdict(verdicts) is :open(_))
     @model.replace_curve(stay, curve_of(rates))

@@ -4,6 +4,9 @@
 // who asked for that type and those who came up from below are either placed there or sent up. Each
 // night's occupancy is the night before's, plus arrivals, less departures, so a stay takes two
 // entries however long it is.
+//
+// The program has only the nights that its stays cover. The solver breaks ties by the order of the
+// variables, so any other night could change which of two equal solutions it finds.
 import ./basis { Entry }
 import ./demand { Rooms }
 import ./even
@@ -21,39 +24,59 @@ pub type Model {
   program: Program,
   rooms: RoomGrid,
   type_count: Size,
+  nights: List<Size>,                   // Those that a stay covers, in order.
   sales: Map<Stay, Size> = Map(),       // Rooms sold, by the type that was asked for.
   placements: Map<Stay, Size> = Map(),  // Rooms given, by the type that the guests get.
-  occupancy: List<List<Size>> = [],     // By night, and then by room type.
+  occupancy: List<List<Size>> = [],     // For each of `nights`, by room type.
 }
 
 // Each curve says how many rooms a stay may be sold, and what they earn.
 pub fn Model.new(rooms: RoomGrid, type_count: Size, curves: Map<Stay, Curve>) -> Model {
-  var model = Model { program: Program.new(), rooms, type_count }
   var starting = List.filled(rooms.size, List<Stay>())
   for stay in curves.keys().sorted_by(stay => stay.room_type) {
     edit lowest = starting[stay.arrival]
     if not lowest.any(other => other.departure == stay.departure) { lowest.push(stay) }
   }
 
+  nights = covered_nights(starting)
+  var model = Model { program: Program.new(), rooms, type_count, nights }
+
   // No ladder can reach this many rooms, so only occupancy ever takes a price.
-  unreachable = F64(rooms.map(night => night.sum()).max() else 0) + 1.0
-  var changes = List.filled(rooms.size + 1, List.filled(type_count, List<Entry>()))
-  for night, stays in starting {
-    for stay in stays { model.add_ladder(stay, curves, unreachable, edit changes) }
-    model.add_night(changes[night])
+  unreachable = F64(model.most_rooms()) + 1.0
+  var changes = List.filled(nights.size + 1, List.filled(type_count, List<Entry>()))
+  for at, night in nights {
+    for stay in starting[night] {
+      model.add_ladder(stay, curves, unreachable, edit changes[at..])
+    }
+
+    model.add_night(changes[at], rooms[night])
   }
 
   model
 }
 
+// `starting` has the stays that arrive on each night.
+fn covered_nights(starting: [List<Stay>]) -> List<Size> {
+  var nights = List<Size>(), last_departure = 0
+  for night, stays in starting {
+    for stay in stays { last_departure = max(last_departure, stay.departure) }
+    if night < last_departure { nights.push(night) }
+  }
+
+  nights
+}
+
+// The most rooms, of all types, on any of the program's nights.
+fn Model.most_rooms(self) -> Int { @nights.map(night => @rooms[night].sum()).max() else 0 }
+
 // Adds the rungs from `lowest`'s room type up, and notes their arrivals and departures in
-// `changes`.
+// `changes`, which starts on the night that they arrive.
 fn Model.add_ladder(
   edit self,
   lowest: Stay,
   curves: Map<Stay, Curve>,
   unreachable: F64,
-  edit changes: List<List<List<Entry>>>,
+  edit changes: [List<List<Entry>>],
 ) {
   var from_below: Size? = none
   for room_type in lowest.room_type..@type_count {
@@ -75,21 +98,20 @@ fn Model.add_ladder(
 
     placed = @program.add_sum(guests, Curve.between(0.0, unreachable))
     @placements[stay] = placed
-    changes[stay.arrival][room_type].push(Entry { index: placed, value: 1.0 })
-    changes[stay.departure][room_type].push(Entry { index: placed, value: -1.0 })
+    changes[0][room_type].push(Entry { index: placed, value: 1.0 })
+    changes[stay.nights()][room_type].push(Entry { index: placed, value: -1.0 })
   }
 }
 
-fn Model.add_night(edit self, changes: [List<Entry>]) {
-  night = @occupancy.size
+fn Model.add_night(edit self, changes: [List<Entry>], rooms: [Rooms]) {
   var tonight = List<Size>()
   for room_type, change in changes {
     var terms = copy change
-    if night > 0 {
-      terms.push(Entry { index: @occupancy[night - 1][room_type], value: 1.0 })
+    if @occupancy.last() is some(last_night) {
+      terms.push(Entry { index: last_night[room_type], value: 1.0 })
     }
 
-    tonight.push(@program.add_sum(terms, occupancy_up_to(F64(@rooms[night][room_type]))))
+    tonight.push(@program.add_sum(terms, occupancy_up_to(F64(rooms[room_type]))))
   }
 
   @occupancy.push(tonight)
@@ -131,8 +153,8 @@ pub fn Model.solve_with_fractions(edit self) {
 // The occupancy of each night and room type that has a room.
 fn Model.priced(self) -> List<Size> {
   var priced = List<Size>()
-  for night, variables in @occupancy {
-    for room_type, variable in variables {
+  for at, night in @nights {
+    for room_type, variable in @occupancy[at] {
       if @rooms[night][room_type] > 0 { priced.push(variable) }
     }
   }
@@ -140,14 +162,20 @@ fn Model.priced(self) -> List<Size> {
   priced
 }
 
+// A room is worth nothing on a night that no stay covers.
 fn Model.even_prices(self) -> List<List<F64?>> {
   prices = even.prices(@program, @priced())
-  @occupancy.map(night => night.map(variable => prices.get(variable)))
+  var values = @rooms.map(night => night.map(rooms => if rooms > 0 { some(0.0) } else { none }))
+  for at, night in @nights {
+    values[night] = @occupancy[at].map(variable => prices.get(variable))
+  }
+
+  values
 }
 
 fn Model.hold_back(edit self, rooms: F64) {
-  for night, variables in @occupancy {
-    for room_type, variable in variables {
+  for at, night in @nights {
+    for room_type, variable in @occupancy[at] {
       @program.reshape(variable, occupancy_up_to(max(F64(@rooms[night][room_type]) - rooms, 0.0)))
     }
   }
@@ -195,8 +223,10 @@ pub fn Model.holds(self, requests: [Request]) -> List<Hold> {
     stay = requests[at].stay
     var needed = Int(requests[at].rooms)
     for room_type in stay.room_type..@type_count {
+      if needed == 0 { break }
+
       edit available =
-        unassigned.get(Stay { ..stay, room_type }) else panic("every request has a ladder")
+        unassigned.get(Stay { ..stay, room_type }) else panic("a stay that's sold has a ladder")
       rooms = min(needed, available)
       given[at][room_type] = rooms
       available -= rooms
