@@ -38,8 +38,10 @@
     nights, and counts in its own rate's limits. It changes no other bid price, status or allotment,
     and no total of revenue.
 18. Which bookings are upgraded doesn't depend on the forecast, even on a tie.
+19. With up to three room types, ten rooms in all and ten forecast rows that have demand, the
+    allotments earn the most that whole rooms can among the open stays.
 
-Rules 1 to 11 and 14 to 18 hold with `--together` too, where rule 9 is about the linear program of
+Rules 1 to 11 and 14 to 19 hold with `--together` too, where rule 9 is about the linear program of
 shared steps.
 
 ## Other rules

@@ -45,9 +45,14 @@ price, status or allotment, and no total of revenue.
   its share, and the rest go one each to the largest remainders, the earlier row first on a tie.
 - **Existing bookings to upgrade,** where a type is oversold. The forecast plays no part in which
   they are, even on a tie.
-- **The allotments' expected revenue,** and a ceiling that no allotments could beat. Any gap comes
-  from rounding to whole rooms and cents. With `--together`, the shared revenue takes the ceiling's
-  place.
+- **The allotments' expected revenue,** and a ceiling that no allotments could beat. The ceiling lets
+  rooms be split, and has rounded prices, so even the best allotments can be below it. With
+  `--together`, the shared revenue takes the ceiling's place.
+
+With up to three room types, ten rooms in all and ten forecast rows that have demand, the allotments
+earn the most that whole rooms can among the open stays, with `--together` too. Of plans that earn
+the same, they have the fewest upgraded nights. **A larger forecast may fall short:** it gets only a
+quick search for better allotments, and the larger it is, the fewer are tried.
 
 It exits with 1 if the bookings can't all be honored, with 2 for a mistake in a file or an option,
 and with 3 if it can't write its output.
@@ -195,7 +200,8 @@ checks, and one that failed would stop the program:
   plain simplex method solves small hotels again this way too.
 - The order of the limits, and which range they keep. These are compared with trying every pair of
   lengths.
-- The expected revenue, and that the allotments earn close to the ceiling.
+- The expected revenue, and that the allotments earn close to the ceiling. In small hotels, trying
+  every placing finds none that earns more, or as much with fewer upgraded nights.
 - The chances behind the steps.
 
 A year's printed tables are also audited against the rules, by a script that works out its own steps

@@ -99,3 +99,29 @@ test "a small hotel earns the most that whole rooms can, and then has the fewest
     }
   }
 }
+
+test "so does one with ten rooms in three types, and ten rows" (seed: u32) {
+  var rng = random.new(seed), hotel = hotel_with(List.filled(7, [4, 3, 3])), stays = tangle()
+  while stays.size < 10 {
+    stays.push(stay(rng.below(4), 1 + rng.below(4), rng.below(3)))
+  }
+
+  for wanted in stays {
+    hotel.forecasts.push(certain(wanted, 1000 * (2 + rng.below(4)), 1 + rng.below(4)))
+  }
+
+  solved = plan.make(hotel)
+  expect score_of(solved) == best_score(hotel, solved)
+}
+
+test "a larger forecast gains too, where that's quick" {
+  var hotel = hotel_with(List.filled(4 * 7, [1, 1]))
+  for week in 0..4 {
+    for at, wanted in tangle() {
+      moved = stay(7 * week + wanted.arrival, wanted.nights(), wanted.room_type)
+      hotel.forecasts.push(certain(moved, [750, 500, 500, 1200, 1200][at]))
+    }
+  }
+
+  expect plan.make(hotel).expected_revenue == 4 * 2900
+}

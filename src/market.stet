@@ -149,7 +149,7 @@ pub fn Market.allot(edit self, verdicts: [Verdict]) -> List<Hold> {
     @model.replace_curve(stay, curve_of(rates))
   }
 
-  if not @model.solve_in_whole_rooms() { panic("selling nothing always fits") }
+  if not @model.solve_for_most_revenue() { panic("selling nothing always fits") }
 
   var pool_rooms = List.filled(@pools.size, 0)
   for stay, rates in ranked {

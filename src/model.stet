@@ -19,6 +19,17 @@ import ./whole
 // would. Holding back this much of every room picks the prices with the highest total.
 const sliver = 1e-4
 
+// The search for the bookings' fewest upgrades stops after this many more solves.
+const upgrade_tries = 100
+
+// Within these sizes, the search for the best sales goes on to the end.
+const small_types = 3
+const small_rooms = 10
+const small_stays = 10
+
+// Beyond them, it stops once it has solved for this many variables in all.
+const search_effort = 200_000
+
 // The Maps and lists hold the numbers of the program's variables.
 pub type Model {
   program: Program,
@@ -203,7 +214,16 @@ pub fn Model.solve_in_whole_rooms(edit self) -> Bool {
 
 // The same, for stays that earn nothing. It then looks for a solution with fewer upgraded nights.
 pub fn Model.solve_with_fewest_upgrades(edit self) -> Bool {
-  whole.solve_preferred(edit @program, @placements.values())
+  whole.solve_best(edit @program, @placements.values(), upgrade_tries)
+}
+
+// The same, for stays that earn. It then looks for a solution that earns more, or as much with
+// fewer upgraded nights.
+pub fn Model.solve_for_most_revenue(edit self) -> Bool {
+  is_small =
+    @type_count <= small_types and @most_rooms() <= small_rooms and @sales.size <= small_stays
+  tries = if is_small { Int.max_value() } else { search_effort / max(@program.variable_count(), 1) }
+  whole.solve_best(edit @program, @placements.values(), tries)
 }
 
 // Once the placements are whole, so are the sales.

@@ -33,6 +33,16 @@ fn Curve.corner(self, at: Int) -> F64 {
   if at == 0 { @start } else { @pieces[at - 1].end }
 }
 
+// What's gained from the start of the range up to `value`.
+fn Curve.gain_at(self, value: F64) -> F64 {
+  var total = 0.0
+  for at, piece in @pieces {
+    total += piece.gain * max(min(value, piece.end) - @corner(at), 0.0)
+  }
+
+  total
+}
+
 type Variable {
   curve: Curve,
   preference: F64,
@@ -65,6 +75,13 @@ fn Variable.anchor(edit self, margin: F64) {
   } else if @at > 0 and @gain(@at - 1) < @price + margin {
     @nudge += margin
   }
+}
+
+// The part of its range where it does as well at its price, with its preference as the gain.
+fn Variable.tied_range(self, margin: F64) -> Curve {
+  low = @curve.corner(@curve.pieces.count(piece => piece.gain > @price + margin))
+  high = @curve.corner(@curve.pieces.count(piece => piece.gain >= @price - margin))
+  Curve.between(min(low, @value), max(high, @value), @preference)
 }
 
 // Each row says that its entries, times their variables, add up to zero.
@@ -172,6 +189,16 @@ pub fn Program.total_preference(self) -> F64 {
   @variables.sum(variable => variable.preference * variable.value)
 }
 
+// How much more these values gain than another copy's. The totals could be too large to compare.
+pub fn Program.gain_over(self, other: Program) -> F64 {
+  var total = 0.0
+  for number, variable in @variables {
+    total += variable.curve.gain_at(variable.value) - variable.curve.gain_at(other.value(number))
+  }
+
+  total
+}
+
 // For a variable with no gain of its own, what the program would gain from each unit that it rose.
 pub fn Program.shadow_price(self, variable: Size) -> F64 { -@variables[variable].price }
 
@@ -197,6 +224,23 @@ pub fn Program.drop_preferences(edit self) {
   // Solving broke ties of its own. This takes those out too, and moves no variable.
   @clear_nudges()
   @refresh(tie: F64.infinity())
+}
+
+// In `maximize`, a preference can outweigh a gain that's tiny beside the largest, and noise can
+// outweigh a preference. After it, this finds the values that gain most, and the most preferred of
+// those. Gains within `margin` count as equal. Only the values may be read until the next solve.
+pub fn Program.put_gains_first(edit self, margin: F64) {
+  if @variables.all(variable => variable.curve.pieces[0].gain == 0.0) { return }
+
+  @drop_preferences()
+  var tied = copy self
+  for edit variable in tied.variables {
+    (variable.curve, variable.at) = (variable.tied_range(margin), 0)
+  }
+
+  if not tied.maximize() { panic("the last solution still fits") }
+  tied.drop_preferences()
+  for number, edit variable in @variables { variable.value = tied.value(number) }
 }
 
 // Does what `drop_preferences` does, after it has been called once, for a long series of small

@@ -4,11 +4,12 @@ import ./simplex { Curve, Program }
 
 const tolerance = 1e-6
 
-// A better whole solution is preferred by at least 1. This leaves room for the solver's noise.
-const least_improvement = 0.75
+// Gains that are this close are equal, apart from rounding error.
+const equal_gain = 0.05
 
-// Finding the very best can take exponential time, so only this many more programs are solved.
-const max_tries = 100
+// Of whole solutions that gain the same, a better one is preferred by at least 1. This leaves room
+// for the solver's noise.
+const least_improvement = 0.75
 
 // Solves the program with a whole number for each of `variables`, which have to have one piece with
 // whole ends. It returns false only if there's no such solution. The one that it finds is the first
@@ -40,21 +41,23 @@ fn search(edit program: Program, variables: [Size], edit last_stuck: Size?) -> B
   false
 }
 
-// Like `solve`, for a program that has no gains and whose preferences are whole numbers. It goes on
-// to the whole solution that's most preferred, or the best that it finds in `max_tries`.
-pub fn solve_preferred(edit program: Program, variables: [Size]) -> Bool {
+// Like `solve`, for a program whose gains and preferences are whole numbers. It goes on to the
+// whole solution that gains most, and is the most preferred of those. That can take exponential
+// time, so it settles for the best that it finds in `max_tries` more solves.
+pub fn solve_best(edit program: Program, variables: [Size], max_tries: Int) -> Bool {
   if not program.maximize() { return false }
 
   var unrounded = copy program, last_stuck: Size? = none, tries = max_tries
   if not search(edit program, variables, edit last_stuck) { return false }
 
-  improve(edit program, edit unrounded, variables, edit tries)
+  if tries > 0 { improve(edit program, edit unrounded, variables, edit tries) }
   true
 }
 
-// Branch and bound. `trial` has been solved, and no rounding of it can be preferred to it.
+// Branch and bound. `trial` has been solved, and no rounding of it can do better.
 fn improve(edit best: Program, edit trial: Program, variables: [Size], edit tries: Int) {
-  if trial.total_preference() < best.total_preference() + least_improvement { return }
+  trial.put_gains_first(equal_gain)
+  if not is_better(trial, best) { return }
 
   variable = variables.first_where(number => is_fractional(trial, number)) else {
     best = copy trial
@@ -71,6 +74,13 @@ fn improve(edit best: Program, edit trial: Program, variables: [Size], edit trie
   }
 
   trial.reshape(variable, curve)
+}
+
+fn is_better(trial: Program, best: Program) -> Bool {
+  gain = trial.gain_over(best)
+  if gain.abs() > equal_gain { return gain > 0.0 }
+
+  trial.total_preference() >= best.total_preference() + least_improvement
 }
 
 // The parts of a variable's range that lie above and below its fractional value.
