@@ -726,6 +726,73 @@ test "a week in February with no demand doesn't change which booking is upgraded
   })
 }
 
+const dear_tuesday = "2027-03-02,1,standard,flex,250.00,20,0\n"
+
+test "limits keep the stay that would fill the hotel, and not the one that nobody wants"
+    with scenarios {
+  with_tool(() => {
+    write_hotel(
+      "standard,1,10",
+      dear_tuesday + """
+        2027-03-01,1,standard,saver,100.00,0,
+        2027-03-01,2,standard,saver,100.00,0,
+        2027-03-01,3,standard,saver,100.00,10,0
+        """,
+    )
+    expect run_command("rooms forecast --csv limits").stdout
+      == limits_header + "2027-03-02,standard,flex,1,1,open\n2027-03-01,standard,saver,3,3,open\n"
+  })
+}
+
+test "limits keep a busy week, where a skipped length parts it from one night" with scenarios {
+  with_tool(() => {
+    write_hotel(
+      "standard,1,10",
+      dear_tuesday + """
+        2027-03-01,1,standard,saver,100.00,1,0
+        2027-03-01,7,standard,saver,100.00,9,0
+        """,
+    )
+    expect run_command("rooms forecast --csv limits").stdout
+      == limits_header + "2027-03-02,standard,flex,1,1,open\n2027-03-01,standard,saver,7,7,open\n"
+  })
+}
+
+// Monday's rates are closed for two nights, and open for the rest.
+const broken_rates = """
+  2027-03-02,1,standard,flex,250.00,200,0
+  2027-03-01,1,standard,short,100.00,8,
+  2027-03-01,2,standard,short,100.00,9,
+  2027-03-01,3,standard,short,100.00,1,
+  2027-03-01,4,standard,short,100.00,1,
+  2027-03-01,1,standard,long,100.00,5,
+  2027-03-01,2,standard,long,100.00,9,
+  2027-03-01,3,standard,long,100.00,1,
+  2027-03-01,4,standard,long,100.00,1,
+  2027-03-01,1,standard,even,100.00,0.4,
+  2027-03-01,2,standard,even,100.00,1,
+  2027-03-01,3,standard,even,100.00,0,
+  2027-03-01,4,standard,even,100.00,0.1,
+  2027-03-01,1,standard,tied,100.00,0.3,
+  2027-03-01,2,standard,tied,100.00,1,
+  2027-03-01,3,standard,tied,100.00,0.1,
+  """
+
+test "limits keep the range that's worth most, then the most stays, then the shorter ones"
+    with scenarios {
+  with_tool(() => {
+    write_hotel("standard,1,100", broken_rates)
+    expect run_command("rooms forecast --together --csv limits").stdout == limits_header + """
+      2027-03-02,standard,flex,1,1,open
+      2027-03-01,standard,short,1,1,open
+      2027-03-01,standard,long,3,4,open
+      2027-03-01,standard,even,3,4,open
+      2027-03-01,standard,tied,1,1,open
+
+      """
+  })
+}
+
 test "an empty forecast's limits are only the header" with scenarios {
   with_tool(() => {
     write_hotel("standard,1,2", "")
