@@ -1,4 +1,5 @@
 import random
+import ./demand { Demand }
 import ./samples { certain, hotel_with, stay }
 import ./verdict { BidPrices, decide }
 
@@ -9,10 +10,11 @@ fn limits_at(bids: BidPrices, take forecasts: List<Forecast>) -> List<Limit> {
   limits_of(Hotel { ..empty, forecasts }, Plan { ..plan.make(empty), bids, verdicts })
 }
 
-// The limits of one rate, whose stays of 1, 2 and more nights are each open (o) or closed (x).
+// The limits of one rate, whose stays of 1, 2 and more nights are each open (o) or closed (x). They
+// have no demand, so every range is worth the same.
 fn span_for(statuses: Str) -> (Int, Int)? {
   forecasts = List.filled_by(statuses.size, at => {
-    certain(stay(0, at + 1), (at + 1) * if statuses[at] == 'o' { 100 } else { 99 })
+    certain(stay(0, at + 1), (at + 1) * if statuses[at] == 'o' { 100 } else { 99 }, 0)
   })
 
   span = try limits_at(List.filled(statuses.size, [100]), forecasts)[0].span
@@ -45,9 +47,10 @@ test "each arrival, room type and rate has its own limits, in the order of their
   expect limits.map(limit => limit.span?.longest) == [1, 2, 1, none]
 }
 
-// The limits of one rate, whose stays are each a number of nights and a price for one night.
+// The limits of one rate, whose stays are each a number of nights and a price for one night. They
+// have no demand either.
 fn span_with_gaps(bids: List<Cents>, stays: List<(Size, Cents)>) -> (Int, Int)? {
-  forecasts = stays.map(((nights, price)) => certain(stay(0, nights), nights * price))
+  forecasts = stays.map(((nights, price)) => certain(stay(0, nights), nights * price, 0))
   span = try limits_at(bids.map(bid => [bid]), forecasts)[0].span
   (span.shortest, span.longest)
 }
@@ -70,6 +73,22 @@ test "a skipped length is never an end of the limits, and doesn't count towards 
     == (6, 8)
 }
 
+// The shortest stay of a rate that's open for 1, 3 and 4 nights, with these demands.
+fn shortest_for(one: F64, three: F64, four: F64) -> Int? {
+  forecasts = [(1, one), (3, three), (4, four)].map(((nights, mean)) => {
+    Forecast { stay: stay(0, nights), revenue: nights * 100, demand: Demand { mean } }
+  })
+
+  limits_at([[0], [250], [0], [0]], forecasts)[0].span?.shortest
+}
+
+test "worths are compared exactly, however far apart their digits are" {
+  expect shortest_for(2.1, 0.7, 0.0) == 3
+  expect shortest_for(2.1000000000000005, 0.7, 0.0) == 1
+  expect shortest_for(5e-324, 0.0, 0.0) == 1
+  expect shortest_for(1e6, 0.0, 249_999.99999999997) == 1
+}
+
 // Decides one length of a product afresh. `prices` has the nightly price of each forecast length.
 fn would_be_open(bids: BidPrices, product: Product, prices: Map<Int, Int>, nights: Size) -> Bool {
   shorter = prices.keys().filter(other => other <= nights).max() else return false
@@ -82,8 +101,14 @@ fn would_be_open(bids: BidPrices, product: Product, prices: Map<Int, Int>, night
   decide(bids, bids[0].size, wanted, nights * price) is :open(_)
 }
 
-// Tries every pair of forecast lengths as the limits.
-fn slow_span(bids: BidPrices, product: Product, prices: Map<Int, Int>) -> Span? {
+// Tries every pair of forecast lengths as the limits. `worths` has each length's demand times its
+// revenue, in tenths of a cent.
+fn slow_span(
+  bids: BidPrices,
+  product: Product,
+  prices: Map<Int, Int>,
+  worths: Map<(Product, Int), Int>,
+) -> Span? {
   var allowed = List<Span>()
   for shortest, _ in prices {
     for longest, _ in prices {
@@ -96,7 +121,9 @@ fn slow_span(bids: BidPrices, product: Product, prices: Map<Int, Int>) -> Span? 
   }
 
   allowed.min_by(span => {
-    (-prices.count((nights, _) => span.shortest <= nights <= span.longest), span.shortest)
+    within = prices.keys().filter(nights => span.shortest <= nights <= span.longest)
+    worth = within.sum(nights => worths.get((product, nights)) else panic("it's forecast"))
+    (-worth, -within.size, span.shortest)
   })
 }
 
@@ -111,6 +138,7 @@ test "the limits are those that trying every pair of lengths finds" (seed: u32) 
   })
 
   var forecasts = List<Forecast>(), products = Map<Product, Map<Int, Int>>()
+  var worths = Map<(Product, Int), Int>()
   for _ in 0..rng.below(80) {
     product = Product { arrival: rng.below(2), room_type: rng.below(2), rate: "{rng.below(2)}" }
     (nights, price) = (1 + rng.below(8), 1 + rng.below(4))
@@ -118,10 +146,18 @@ test "the limits are those that trying every pair of lengths finds" (seed: u32) 
     if prices.has(nights) { continue }
 
     prices[nights] = price
-    row = certain(stay(product.arrival, nights, product.room_type), nights * price, rng.below(3))
-    forecasts.push(Forecast { ..row, rate: product.rate })
+    tenths = rng.below(3) * rng.below(8)
+    worths[(product, nights)] = tenths * nights * price
+    row = certain(stay(product.arrival, nights, product.room_type), nights * price)
+    forecasts.push(Forecast {
+      ..row,
+      rate: product.rate,
+      demand: Demand { mean: F64(tenths) / 10.0 },
+    })
   }
 
-  expect limits_at(bids, forecasts)
-    == products.map((product, prices) => Limit { product, span: slow_span(bids, product, prices) })
+  expect limits_at(bids, forecasts) == products.map((product, prices) => Limit {
+    product,
+    span: slow_span(bids, product, prices, worths),
+  })
 }

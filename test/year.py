@@ -151,13 +151,17 @@ for (night, name), row in nights.items():
     assert (int(row["left"]), int(row["allotted"])) == (left, allotted[night, name]), row
     assert (row["bid_price"] == "full") == (left == 0), row
 
-# A rate's limits are its longest unbroken range of open stays, or the first of those that tie.
-statuses, expected = collections.defaultdict(dict), []
-for row in stays:
-    statuses[row["arrival"], row["room_type"], row["rate"]][int(row["nights"])] = row["status"]
+# A rate's limits are its unbroken range of open stays that's worth most, then the longest, then the first.
+forecasts = list(csv.DictReader(open("forecast.csv")))
+statuses, worths, expected = collections.defaultdict(dict), collections.defaultdict(dict), []
+for forecast, row in zip(forecasts, stays):
+    product, length = (row["arrival"], row["room_type"], row["rate"]), int(row["nights"])
+    statuses[product][length] = row["status"]
+    worths[product][length] = Decimal(forecast["demand"]) * Decimal(forecast["price"]) * length
 for product, by_nights in statuses.items():
     groups = itertools.groupby(range(1, 8), key=lambda length: by_nights[length] == "open")
-    best = max((list(lengths) for is_open, lengths in groups if is_open), key=len, default=None)
+    ranges = [list(lengths) for is_open, lengths in groups if is_open]
+    best = max(ranges, key=lambda lengths: (sum(map(worths[product].get, lengths)), len(lengths)), default=None)
     expected.append([*product, str(best[0]), str(best[-1]), "open"] if best else [*product, "", "", "closed"])
 assert [list(row.values()) for row in printed("limits")] == expected
 
@@ -166,7 +170,6 @@ assert [list(row.values()) for row in printed("limits")] == expected
 earned = 0
 rooms_worth = sum(float(row["bid_price"]) * int(row["left"]) for row in nights.values() if row["bid_price"] != "full")
 ceiling = rooms_worth
-forecasts = list(csv.DictReader(open("forecast.csv")))
 for forecast, row in zip(forecasts, stays):
     values = steps(forecast)
     earned += sum(values[: int(row["allotted"])])
