@@ -1,15 +1,7 @@
 # Notes
 
 ## Open questions
-- **Which stays should `--csv limits` keep, when a closed stay lies between open ones?** Say that 1,
-  3 and 4 nights are open, and 2 is closed. Limits of 1 to 4 would sell the closed stay, against
-  rule 1, so some open stays have to go. For now it keeps the unbroken range with the most open
-  stays, here 3 to 4, and the shorter stays on a tie. Demand plays no part, so the stay that's left
-  out can be the busiest. The owner may prefer the range that's expected to earn the most.
-- **What does a length pay, when the forecast skips it?** Limits of 3 to 7 also sell 5 nights, which
-  may have no row, and so no price or status. For now it's taken to pay the lower nightly price of
-  the rate's next shorter and next longer stays. If it wouldn't be open at that, it breaks the range
-  as a closed stay does.
+None.
 
 ## Rules that must always hold
 1. A stay is open only if its revenue covers the bid prices of all its nights.
@@ -40,8 +32,9 @@
 18. Which bookings are upgraded doesn't depend on the forecast, even on a tie.
 19. With up to three room types, ten rooms in all and ten forecast rows that have demand, the
     allotments earn the most that whole rooms can among the open stays.
+20. No other unbroken range of a rate's open stays is worth more than its limits.
 
-Rules 1 to 11 and 14 to 19 hold with `--together` too, where rule 9 is about the linear program of
+Rules 1 to 11 and 14 to 20 hold with `--together` too, where rule 9 is about the linear program of
 shared steps.
 
 ## Other rules
@@ -56,6 +49,8 @@ shared steps.
 - With a deviation, demand is a normal curve that's cut off at zero, and scaled back to its mean.
 - A pool's demands are added and compared as decimals, so 0.1 and 0.3 tie for the second of two
   rooms. Where some of its rooms are upgrades, the later rows show them.
+- A demand or a deviation keeps 15 to 17 significant digits when it's read. Any more are rounded off
+  before it's added or compared.
 - A pool with any deviation above 0 is uncertain and joins its crowd, however small the deviation.
 - Shares are exact, from the decimals as they're written. So where steps would end just at a night's
   last room, even a trace of variance decides which of two steps sets the bid price.

@@ -84,11 +84,13 @@ That prints [example/limits.csv](example/limits.csv):
   none is open, both are blank and the status is `closed`, even if they're all `full`.
 - **The limits never take in a closed stay, so they can leave out an open one.** Above, Tuesday is
   worth 250.00, so Monday's saver at 100 a night is open for 1, 3 and 4 nights, and closed for 2.
-  Limits of 1 to 4 would sell the two nights at a loss. The unbroken range with the most open stays
-  is kept, or on a tie the one with the shorter stays.
+  Limits of 1 to 4 would sell the two nights at a loss.
+- Of the unbroken ranges of open stays, the one that's worth the most is kept. Its worth is each
+  row's demand times its revenue, added up exactly over the rate's forecast rows within it. On a tie,
+  as above, it's the range with the most open stays, and then the one with the shorter stays.
 - A length that the forecast skips, such as 5 nights between rows for 3 and 7, is weighed at the
-  lower nightly price of those two rows. If it wouldn't be open, it breaks the range too. To give it
-  a price of its own, add it with a demand of 0.
+  lower nightly price of those two rows. If it wouldn't be open, it breaks the range too. It adds no
+  worth. To give it a price of its own, add it with a demand of 0.
 
 ## What a bid price means
 The bid prices are the linear program's shadow prices. Often many sets of them solve it, as when
@@ -158,7 +160,7 @@ It has two limits:
 - They list each arrival, room type and rate in the forecast once, and no other.
 - A rate is closed if, and only if, none of its stays is open.
 - An open rate's two limits are lengths in its forecast, and each of its forecast stays within them
-  is open. That the range with the most open stays is kept is only tested.
+  is open. That the range that's worth the most is kept is only tested.
 - A length within them that the forecast skips would be open at the rate's highest nightly price for
   that arrival and room type. That it's open at its neighbors' lower price is only tested.
 

@@ -1,8 +1,10 @@
 // Gives each rate a shortest and a longest stay. A booking system sells every length between the
 // two, so they can't reach across a stay that isn't open.
+import big { Integer }
 import ./demand { Cents }
 import ./hotel { Forecast, Hotel, Stay }
 import ./plan { Plan }
+import ./pool { decimal_places, in_units }
 import ./verdict { BidPrices, Verdict, can_end_after, open_lengths }
 
 // What a booking system sets limits on: a rate, for one arrival and room type.
@@ -14,8 +16,9 @@ pub data Span { shortest: Int, longest: Int }
 // There's no span if none of the product's stays is open.
 pub data Limit { product: Product, span: Span? }
 
-// One of a product's stays in the forecast.
-data Row { stay: Stay, price: Cents, is_open: Bool }
+// One of a product's stays in the forecast. Its worth is its demand times its revenue, in units so
+// small that every row's is a whole number.
+data Row { stay: Stay, price: Cents, is_open: Bool, worth: Integer } where not worth.negative
 
 // Returns the products in the order of their first rows.
 pub fn limits_of(hotel: Hotel, plan: Plan) -> List<Limit> {
@@ -77,35 +80,47 @@ pub fn limits_of(hotel: Hotel, plan: Plan) -> List<Limit> {
     }
   }
 
-  rows_by_product(hotel.forecasts, plan.verdicts).map((product, rows) => {
+  worths = worths_of(hotel.forecasts)
+  rows_by_product(hotel.forecasts, plan.verdicts, worths).map((product, rows) => {
     Limit { product, span: span_of(plan.bids, hotel.room_types.size, rows) }
   })
 }
 
-fn rows_by_product(forecasts: [Forecast], verdicts: [Verdict]) -> Map<Product, List<Row>> {
+fn worths_of(forecasts: [Forecast]) -> List<Integer> {
+  places = decimal_places(forecasts.map(forecast => forecast.demand.mean))
+  forecasts.map(forecast => in_units(forecast.demand.mean, places).mul_int(forecast.revenue))
+}
+
+fn rows_by_product(
+  forecasts: [Forecast],
+  verdicts: [Verdict],
+  worths: [Integer],
+) -> Map<Product, List<Row>> {
   // Each forecast is under its own product, and nothing else is.
   claim every at, forecast in forecasts {
-    result.get(product_of(forecast)) is some(rows) and rows.has(row_of(forecast, verdicts[at]))
+    result.get(product_of(forecast)) is some(rows)
+      and rows.has(row_of(forecast, verdicts[at], worths[at]))
   }
 
   claim every product, rows in result {
     rows.size > 0 and every row in rows {
       any at, forecast in forecasts {
-        is_for(product, forecast) and row == row_of(forecast, verdicts[at])
+        is_for(product, forecast) and row == row_of(forecast, verdicts[at], worths[at])
       }
     }
   }
 
   var products = Map<Product, List<Row>>()
   for at, forecast in forecasts {
-    products.get_or_insert(product_of(forecast), []).push(row_of(forecast, verdicts[at]))
+    products.get_or_insert(product_of(forecast), [])
+      .push(row_of(forecast, verdicts[at], worths[at]))
   }
 
   products
 }
 
-fn row_of(forecast: Forecast, verdict: Verdict) -> Row {
-  Row { stay: forecast.stay, price: forecast.price(), is_open: verdict is :open(_) }
+fn row_of(forecast: Forecast, verdict: Verdict, worth: Integer) -> Row {
+  Row { stay: forecast.stay, price: forecast.price(), is_open: verdict is :open(_), worth }
 }
 
 spec fn is_for(product: Product, forecast: Forecast) -> Bool {
@@ -158,8 +173,8 @@ fn span_of(bids: BidPrices, type_count: Size, rows: [Row]) -> Span? {
   best_span(bids, type_count, rows.sorted_by(row => row.stay.nights()))
 }
 
-// Of the unbroken ranges of open stays, returns the one with the most, and the shorter stays on a
-// tie.
+// Of the unbroken ranges of open stays, returns the one that's worth the most. On a tie, it's the
+// one with the most stays, and then the one with the shorter stays.
 fn best_span(bids: BidPrices, type_count: Size, rows: [Row]) -> Span? {
   // The input refuses two forecasts for the same stay and rate.
   require every at in 1..rows.size { rows[at - 1].stay.nights() < rows[at].stay.nights() }
@@ -173,7 +188,8 @@ fn best_span(bids: BidPrices, type_count: Size, rows: [Row]) -> Span? {
     every earlier in 0..at { rows[earlier].stay.nights() < row.stay.nights() }
   }
 
-  var best: Span? = none, most = 0, start = 0
+  var best: Span? = none, most_worth = Integer.from_int(0), most_stays = 0
+  var start = 0, worth = Integer.from_int(0)
   for at, row in rows {
     invariant 0 <= start <= at
     invariant if start < at {
@@ -183,7 +199,9 @@ fn best_span(bids: BidPrices, type_count: Size, rows: [Row]) -> Span? {
     invariant if best is some(span) {
       is_safe(bids, type_count, rows, span.shortest, span.longest)
     } else {
-      most == 0 and every earlier in rows[..at] { not earlier.is_open }
+      most_stays == 0
+        and most_worth.value() == 0
+        and every earlier in rows[..at] { not earlier.is_open }
     }
 
     if not row.is_open {
@@ -193,8 +211,11 @@ fn best_span(bids: BidPrices, type_count: Size, rows: [Row]) -> Span? {
 
     if start < at and not can_sell_between(bids, type_count, rows[at - 1], row) { start = at }
     prove is_safe(bids, type_count, rows, rows[start].stay.nights(), row.stay.nights())
-    if at + 1 - start > most {
-      most = at + 1 - start
+    worth = if start == at { row.worth } else { worth.add(row.worth) }
+    stays = at + 1 - start
+    order = worth.compare(most_worth)
+    if order > 0 or (order == 0 and stays > most_stays) {
+      (most_worth, most_stays) = (worth, stays)
       best = Span { shortest: rows[start].stay.nights(), longest: row.stay.nights() }
     }
   }
