@@ -793,6 +793,37 @@ test "limits keep the range that's worth most, then the most stays, then the sho
   })
 }
 
+test "each line of the limits that leaves out open stays names them, in the table's order"
+    with scenarios {
+  with_tool(() => {
+    write_hotel("standard,1,100", broken_rates)
+    result = run_command("rooms forecast --together --csv limits")
+    expect result.exit_code == 0 and result.stderr == """
+      roomnight: open stays left out of 2027-03-01 standard short: nights 3, 4
+      roomnight: open stays left out of 2027-03-01 standard long: nights 1
+      roomnight: open stays left out of 2027-03-01 standard even: nights 1
+      roomnight: open stays left out of 2027-03-01 standard tied: nights 3
+
+      """
+
+    for option in ["", " --csv nights", " --csv stays", " --csv upgrades"] {
+      expect run_command("rooms forecast --together{option}").stderr == ""
+    }
+  })
+}
+
+test "a name like a formula has its ' in the limits, and is written as in other messages"
+    with scenarios {
+  rows = [4, 1, 3].map(nights => "2027-03-01,{nights},twin room,\"+B\nB\",100.00,0,\n")
+  with_tool(() => {
+    write_hotel("twin room,1,10", "2027-03-02,1,twin room,flex,250.00,20,0\n" + rows.join(""))
+    result = run_command("rooms forecast --csv limits")
+    expect result.stdout.contains("\"'+B\nB\"")
+    expect result.stderr
+      == "roomnight: open stays left out of 2027-03-01 twin room +B\\nB: nights 1\n"
+  })
+}
+
 test "an empty forecast's limits are only the header" with scenarios {
   with_tool(() => {
     write_hotel("standard,1,2", "")
