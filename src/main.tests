@@ -1,4 +1,5 @@
 // These tests run the real main on a simulated machine.
+import random
 import tasks
 import server/scenarios { CommandResult, run_command, start_command, write_file }
 
@@ -821,6 +822,45 @@ test "a name like a formula has its ' in the limits, and is written as in other 
     expect result.stdout.contains("\"'+B\nB\"")
     expect result.stderr
       == "roomnight: open stays left out of 2027-03-01 twin room +B\\nB: nights 1\n"
+  })
+}
+
+// The cells of a table whose names have no commas or quotes, without its header.
+fn cells_of(output: Str) -> List<List<Text>> {
+  output.lines()[1..].map(line => line.split(',').map(cell => cell.replace("\"", "")))
+}
+
+test "every open stay is within its limits, or else is named as left out" (seed: u32)
+    with scenarios {
+  var rng = random.new(seed), rows = List<Text>()
+  for day in 1..=2 {
+    for rate in 0..2 {
+      for nights in 1..=12 {
+        if rng.below(3) == 0 { continue }
+        rows.push("2027-03-0{day},{nights},standard,{rate},{40 * rng.below(4)},{rng.below(2)},0")
+      }
+    }
+  }
+
+  rng.shuffle(edit rows)
+  with_tool(() => {
+    write_hotel("standard,1,10", dear_tuesday + rows.join("\n"))
+    stays = cells_of(run_command("rooms forecast --csv stays").stdout)
+    result = run_command("rooms forecast --csv limits")
+    var expected = ""
+    for limit in cells_of(result.stdout) {
+      (shortest, longest) = (limit[3].to_int() else 0, limit[4].to_int() else 0)
+      left_out = stays
+        .filter(stay => stay[0] == limit[0] and stay[3] == limit[2] and stay[8] == "open")
+        .filter_map(stay => stay[1].to_int())
+        .filter(nights => nights < shortest or nights > longest)
+      if left_out.is_empty() { continue }
+
+      lengths = left_out.sorted().map(nights => "{nights}").join(", ")
+      expected.add("roomnight: open stays left out of {limit[..3].join(" ")}: nights {lengths}\n")
+    }
+
+    expect result.exit_code == 0 and result.stderr == expected
   })
 }
 
