@@ -33,8 +33,9 @@ None.
 19. With up to three room types, ten rooms in all and ten forecast rows that have demand, the
     allotments earn the most that whole rooms can among the open stays.
 20. No other unbroken range of a rate's open stays is worth more than its limits.
+21. Every open stay is within its limits, or is named as left out.
 
-Rules 1 to 11 and 14 to 20 hold with `--together` too, where rule 9 is about the linear program of
+Rules 1 to 11 and 14 to 21 hold with `--together` too, where rule 9 is about the linear program of
 shared steps.
 
 ## Other rules
@@ -69,4 +70,6 @@ shared steps.
 - To keep the arithmetic accurate, a count of rooms, a demand or a deviation is at most 1,000,000,
   and one room's revenue for a stay at most 10,000,000,000. These apply to each row, and not to a
   pool.
+- The stays that the limits leave out are named after the table has been written, and not at all if
+  it can't be.
 - In CSV output, a name that a spreadsheet would run as a formula gets a ' before it.

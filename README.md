@@ -78,6 +78,10 @@ That prints [example/limits.csv](example/limits.csv):
     2027-03-02,standard,flex,1,2,open
     2027-03-02,standard,tour,,,closed
 
+And on standard error:
+
+    roomnight: open stays left out of 2027-03-01 standard saver: nights 1
+
 - There's a line for each arrival, room type and rate, in the order in which they first appear in
   the forecast. The room type is the one that was asked for, however the stay is priced.
 - Both limits are open stays in the forecast, whether or not they have demand or rooms allotted. If
@@ -91,6 +95,11 @@ That prints [example/limits.csv](example/limits.csv):
 - A length that the forecast skips, such as 5 nights between rows for 3 and 7, is weighed at the
   lower nightly price of those two rows. If it wouldn't be open, it breaks the range too. It adds no
   worth. To give it a price of its own, add it with a demand of 0.
+- Each line that leaves out open stays is named on standard error, in the table's order, with every
+  such length in the forecast, whether or not it has demand. The exit code is still 0.
+- **A name that looks like a formula gets a `'` before it,** here as in every CSV table, so that a
+  spreadsheet won't run it. The rate `+BB` is written as `'+BB`, which a booking system won't know.
+  Take the `'` off before you load the table, or rename the rate.
 
 ## What a bid price means
 The bid prices are the linear program's shadow prices. Often many sets of them solve it, as when

@@ -13,8 +13,9 @@ pub data Product { arrival: Size, room_type: Size, rate: Text }
 // Every stay from `shortest` to `longest` nights.
 pub data Span { shortest: Int, longest: Int }
 
-// There's no span if none of the product's stays is open.
-pub data Limit { product: Product, span: Span? }
+// There's no span if none of the product's stays is open. `left_out` has the lengths of its open
+// stays that are outside the span, the shortest first.
+pub data Limit { product: Product, span: Span?, left_out: List<Int> }
 
 // One of a product's stays in the forecast. Its worth is its demand times its revenue, in units so
 // small that every row's is a whole number.
@@ -82,8 +83,15 @@ pub fn limits_of(hotel: Hotel, plan: Plan) -> List<Limit> {
 
   worths = worths_of(hotel.forecasts)
   rows_by_product(hotel.forecasts, plan.verdicts, worths).map((product, rows) => {
-    Limit { product, span: span_of(plan.bids, hotel.room_types.size, rows) }
+    span = span_of(plan.bids, hotel.room_types.size, rows)
+    Limit { product, span, left_out: open_outside(span, rows) }
   })
+}
+
+fn open_outside(span: Span?, rows: [Row]) -> List<Int> {
+  kept = span else return []
+  lengths = rows.filter(row => row.is_open).map(row => row.stay.nights())
+  lengths.filter(nights => nights < kept.shortest or nights > kept.longest).sorted()
 }
 
 fn worths_of(forecasts: [Forecast]) -> List<Integer> {

@@ -156,8 +156,6 @@ test "the limits are those that trying every pair of lengths finds" (seed: u32) 
     })
   }
 
-  expect limits_at(bids, forecasts) == products.map((product, prices) => Limit {
-    product,
-    span: slow_span(bids, product, prices, worths),
-  })
+  expect limits_at(bids, forecasts).map(limit => (limit.product, limit.span))
+    == products.map((product, prices) => (product, slow_span(bids, product, prices, worths)))
 }

@@ -58,5 +58,9 @@ fn main() -> u8 {
   }
 
   io.with_stdout(add => add(output)) catch e { return complain(3, "the output is incomplete: {e}") }
+  if options.section == :limits {
+    for message in report.left_out(hotel, solved) { _ = complain(0, message) }
+  }
+
   0
 }

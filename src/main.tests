@@ -821,7 +821,7 @@ test "a name like a formula has its ' in the limits, and is written as in other 
     result = run_command("rooms forecast --csv limits")
     expect result.stdout.contains("\"'+B\nB\"")
     expect result.stderr
-      == "roomnight: open stays left out of 2027-03-01 twin room +B\\nB: nights 1\n"
+      == "roomnight: open stays left out of 2027-03-01 twin room +B\\x0aB: nights 1\n"
   })
 }
 

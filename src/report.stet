@@ -3,7 +3,7 @@ import csv
 import unicode { Align }
 import ./hotel { Hotel, Stay }
 import ./inventory { Hold }
-import ./limits { Limit, limits_of }
+import ./limits { Limit, Product, limits_of }
 import ./plan { Plan }
 import ./verdict { Verdict }
 
@@ -37,6 +37,16 @@ pub fn spreadsheet(section: Section, hotel: Hotel, plan: Plan) -> Text {
   var writer = csv.Writer.for_people(',', line_ending: :lf)
   for row in table_of(section, hotel, plan).with_header() { writer.write_row(row) }
   writer.take_text()
+}
+
+// A message for each line of the limits that leaves out an open stay, in the table's order.
+pub fn left_out(hotel: Hotel, plan: Plan) -> List<Text> {
+  limits_of(hotel, plan).filter(limit => not limit.left_out.is_empty()).map(limit => {
+    Product { arrival, room_type, rate } = limit.product
+    product = "{hotel.dates[arrival]} {hotel.room_types[room_type]} {rate}"
+    lengths = limit.left_out.map(nights => "{nights}").join(", ")
+    "open stays left out of {product}: nights {lengths}"
+  })
 }
 
 fn summary(plan: Plan) -> Text {

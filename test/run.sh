@@ -9,8 +9,9 @@ diff "$example/plan.txt" out
 "$PROGRAM" "$example/small-rooms.csv" "$example/small-forecast.csv" --together > out
 diff "$example/together.txt" out
 
-"$PROGRAM" "$example/small-rooms.csv" "$example/lengths-forecast.csv" --csv limits > out
+"$PROGRAM" "$example/small-rooms.csv" "$example/lengths-forecast.csv" --csv limits > out 2> err
 diff "$example/limits.csv" out
+test "$(cat err)" = 'roomnight: open stays left out of 2027-03-01 standard saver: nights 1'
 
 code=0
 "$PROGRAM" "$example/rooms.csv" missing.csv 2> err || code=$?
