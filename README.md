@@ -169,7 +169,11 @@ It has two limits:
 - They list each arrival, room type and rate in the forecast once, and no other.
 - A rate is closed if, and only if, none of its stays is open.
 - An open rate's two limits are lengths in its forecast, and each of its forecast stays within them
-  is open. That the range that's worth the most is kept is only tested.
+  is open.
+- Every open stay is within its limits, or is in its rate's list of those left out, and no other
+  stay is in that list. Writing the list on standard error is only tested.
+- Where a rate's range is chosen, no other unbroken range of its open stays is worth more. Working
+  out each row's worth, handing the rows and the range on, and the tie-breaks are only tested.
 - A length within them that the forecast skips would be open at the rate's highest nightly price for
   that arrival and room type. That it's open at its neighbors' lower price is only tested.
 
@@ -209,8 +213,8 @@ checks, and one that failed would stop the program:
 - With `--together`: which pools are certain, the shares, the sizes and values of the steps, the
   shared revenue, that no guest is lost or invented, and that crowds of one pool change nothing. The
   plain simplex method solves small hotels again this way too.
-- The order of the limits, and which range they keep. These are compared with trying every pair of
-  lengths.
+- The order of the limits, and the worths and tie-breaks that decide which range they keep. These
+  are compared with trying every pair of lengths.
 - The expected revenue, and that the allotments earn close to the ceiling. In small hotels, trying
   every placing finds none that earns more, or as much with fewer upgraded nights.
 - The chances behind the steps.

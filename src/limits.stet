@@ -49,6 +49,25 @@ pub fn limits_of(hotel: Hotel, plan: Plan) -> List<Limit> {
     }
   }
 
+  // Every open stay is within its limits, or else is left out, and no other stay is.
+  claim every limit in result {
+    every at, forecast in hotel.forecasts {
+      if is_for(limit.product, forecast) and plan.verdicts[at] is :open(_) {
+        sells(limit.span, forecast.stay.nights()) or limit.left_out.has(forecast.stay.nights())
+      }
+    }
+  }
+
+  claim every limit in result {
+    every nights in limit.left_out {
+      not sells(limit.span, nights) and any at, forecast in hotel.forecasts {
+        is_for(limit.product, forecast)
+          and forecast.stay.nights() == nights
+          and plan.verdicts[at] is :open(_)
+      }
+    }
+  }
+
   // Both limits are lengths that the forecast has.
   claim every limit in result {
     if limit.span is some(span) {
@@ -89,6 +108,16 @@ pub fn limits_of(hotel: Hotel, plan: Plan) -> List<Limit> {
 }
 
 fn open_outside(span: Span?, rows: [Row]) -> List<Int> {
+  claim every row in rows {
+    if span is not none and row.is_open {
+      sells(span, row.stay.nights()) or result.has(row.stay.nights())
+    }
+  }
+
+  claim every nights in result {
+    not sells(span, nights) and any row in rows { row.is_open and row.stay.nights() == nights }
+  }
+
   kept = span else return []
   lengths = rows.filter(row => row.is_open).map(row => row.stay.nights())
   lengths.filter(nights => nights < kept.shortest or nights > kept.longest).sorted()
@@ -181,6 +210,39 @@ fn span_of(bids: BidPrices, type_count: Size, rows: [Row]) -> Span? {
   best_span(bids, type_count, rows.sorted_by(row => row.stay.nights()))
 }
 
+// Each length between the two stays would be open at the lower of their prices.
+spec fn is_joined(bids: [List<Cents?>], type_count: Int, shorter: Row, longer: Row) -> Bool {
+  every nights in shorter.stay.nights() + 1..longer.stay.nights() {
+    can_end_after(bids, type_count, longer.stay, nights, min(shorter.price, longer.price))
+  }
+}
+
+// The rows from `first` to `last` are open, and so is every length between them.
+spec fn is_unbroken(
+  bids: [List<Cents?>],
+  type_count: Int,
+  rows: [Row],
+  first: Int,
+  last: Int,
+) -> Bool {
+  0 <= first <= last < rows.size and every at in first..last + 1 {
+    rows[at].is_open and (at == first or is_joined(bids, type_count, rows[at - 1], rows[at]))
+  }
+}
+
+spec fn total_worth(rows: [Row]) -> Int { rows.sum(row => row.worth.value()) }
+
+// No unbroken range that ends before the row `end` is worth more than this.
+spec fn is_most(bids: [List<Cents?>], type_count: Int, rows: [Row], end: Int, worth: Int) -> Bool {
+  every last in 0..end {
+    every first in 0..last + 1 {
+      if is_unbroken(bids, type_count, rows, first, last) {
+        total_worth(rows[first..last + 1]) <= worth
+      }
+    }
+  }
+}
+
 // Of the unbroken ranges of open stays, returns the one that's worth the most. On a tie, it's the
 // one with the most stays, and then the one with the shorter stays.
 fn best_span(bids: BidPrices, type_count: Size, rows: [Row]) -> Span? {
@@ -192,14 +254,40 @@ fn best_span(bids: BidPrices, type_count: Size, rows: [Row]) -> Span? {
     every row in rows { not row.is_open }
   }
 
+  // No other unbroken range is worth more.
+  claim if result is some(span) {
+    any last in 0..rows.size {
+      any first in 0..last + 1 {
+        rows[first].stay.nights() == span.shortest
+          and rows[last].stay.nights() == span.longest
+          and is_most(bids, type_count, rows, rows.size, total_worth(rows[first..last + 1]))
+      }
+    }
+  }
+
   prove every at, row in rows {
     every earlier in 0..at { rows[earlier].stay.nights() < row.stay.nights() }
   }
 
   var best: Span? = none, most_worth = Integer.from_int(0), most_stays = 0
   var start = 0, worth = Integer.from_int(0)
+  spec var best_first = 0
+  spec var best_last = 0
   for at, row in rows {
     invariant 0 <= start <= at
+    invariant if start < at { worth.value() == total_worth(rows[start..at]) }
+    invariant start == 0
+      or not rows[start - 1].is_open
+      or (start < at and not is_joined(bids, type_count, rows[start - 1], rows[start]))
+
+    invariant is_most(bids, type_count, rows, at, most_worth.value())
+    invariant if best is some(span) {
+      0 <= best_first <= best_last < at
+        and rows[best_first].stay.nights() == span.shortest
+        and rows[best_last].stay.nights() == span.longest
+        and most_worth.value() == total_worth(rows[best_first..best_last + 1])
+    }
+
     invariant if start < at {
       is_safe(bids, type_count, rows, rows[start].stay.nights(), rows[at - 1].stay.nights())
     }
@@ -220,10 +308,19 @@ fn best_span(bids: BidPrices, type_count: Size, rows: [Row]) -> Span? {
     if start < at and not can_sell_between(bids, type_count, rows[at - 1], row) { start = at }
     prove is_safe(bids, type_count, rows, rows[start].stay.nights(), row.stay.nights())
     worth = if start == at { row.worth } else { worth.add(row.worth) }
+    prove worth.value() == total_worth(rows[start..at + 1])
+    prove every first in 0..start { not is_unbroken(bids, type_count, rows, first, at) }
+    prove every first in start..at + 1 { total_worth(rows[first..at + 1]) <= worth.value() } by {
+      prove rows[start..at + 1] == rows[start..first] + rows[first..at + 1]
+      prove total_worth(rows[start..first]) >= 0
+    }
+
     stays = at + 1 - start
     order = worth.compare(most_worth)
     if order > 0 or (order == 0 and stays > most_stays) {
       (most_worth, most_stays) = (worth, stays)
+      spec best_first = start
+      spec best_last = at
       best = Span { shortest: rows[start].stay.nights(), longest: row.stay.nights() }
     }
   }
@@ -238,6 +335,8 @@ fn can_sell_between(bids: BidPrices, type_count: Size, shorter: Row, longer: Row
       can_end_after(bids, type_count, longer.stay, nights, longer.price)
     }
   }
+
+  claim result == is_joined(bids, type_count, shorter, longer)
 
   is_open = open_lengths(bids, type_count, longer.stay, min(shorter.price, longer.price))
   every nights in shorter.stay.nights() + 1..longer.stay.nights() { is_open[nights - 1] }

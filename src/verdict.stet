@@ -122,7 +122,7 @@ pub spec fn can_end_after(
 pub fn open_lengths(bids: BidPrices, type_count: Size, stay: Stay, price: Cents) -> List<Bool> {
   claim result.size == stay.nights()
   claim every at, is_open in result {
-    if is_open { can_end_after(bids, type_count, stay, at + 1, price) }
+    is_open == can_end_after(bids, type_count, stay, at + 1, price)
   }
 
   var is_open = List.filled(stay.nights(), false)
