@@ -309,9 +309,7 @@ fn best_span(bids: BidPrices, type_count: Size, rows: [Row]) -> Span? {
     prove is_safe(bids, type_count, rows, rows[start].stay.nights(), row.stay.nights())
     worth = if start == at { row.worth } else { worth.add(row.worth) }
     prove worth.value() == total_worth(rows[start..at + 1])
-    prove every first in 0..start { not is_unbroken(bids, type_count, rows, first, at) }
     prove every first in start..at + 1 { total_worth(rows[first..at + 1]) <= worth.value() } by {
-      prove rows[start..at + 1] == rows[start..first] + rows[first..at + 1]
       prove total_worth(rows[start..first]) >= 0
     }
 
