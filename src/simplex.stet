@@ -211,13 +211,15 @@ pub fn Program.maximize(edit self) -> Bool {
     variable.nudge = unit * (variable.preference + 0.01 * rng.float())
   }
 
-  @solve()
+  @solve(settles: true)
 }
 
 // After `maximize`, takes the tie-breaks out of the shadow prices.
-pub fn Program.drop_preferences(edit self) {
+pub fn Program.drop_preferences(edit self) { @solve_without_nudges(settles: true) }
+
+fn Program.solve_without_nudges(edit self, settles: Bool) {
   @clear_nudges()
-  if not @solve() {
+  if not @solve(settles) {
     panic("the ranges haven't changed, so the last solution still fits")
   }
 
@@ -245,10 +247,13 @@ pub fn Program.put_gains_first(edit self, margin: F64) {
 
 // Does what `drop_preferences` does, after it has been called once, for a long series of small
 // changes. Most calls need no refresh, which would take far longer than their few pivots. So a
-// change must not move a price, or a variable that rests at a corner.
+// change must not move a price, or a variable that rests at a corner. If one then seems better off
+// at another corner, that's rounding error, and moving it could take thousands of pivots to undo.
 pub fn Program.carry_on(edit self) {
   while @worst_row() is some(row) {
-    if @pivots >= pivots_between_refreshes or not @repair(row) { return @drop_preferences() }
+    if @pivots >= pivots_between_refreshes or not @repair(row) {
+      return @solve_without_nudges(settles: false)
+    }
   }
 }
 
@@ -263,11 +268,12 @@ fn Program.largest_gain(self) -> F64 {
 }
 
 // Either answer is only given straight after a refresh, so rounding error can't build up in it.
-fn Program.solve(edit self) -> Bool {
+// A refresh moves variables to the corners that earn most only if it `settles`.
+fn Program.solve(edit self, settles: Bool) -> Bool {
   tie = @largest_gain() * tie_share
   var rng = random.new(1)
   loop {
-    @refresh(tie)
+    @refresh(if settles { tie } else { F64.infinity() })
 
     // A pivot on a tie moves no price, and such pivots can go on without end.
     for edit variable in @variables {
