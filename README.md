@@ -58,7 +58,7 @@ It exits with 1 if the bookings can't all be honored, with 2 for a mistake in a 
 and with 3 if it can't write its output.
 
 A year of 30,000 forecast rows, with four room types and stays of up to a week, takes five to ten
-seconds. A year of 12,000 rows, with stays of one to four weeks, takes ten to thirty. With eight
+seconds. A year of 12,000 rows, with stays of one to four weeks, takes ten to forty. With eight
 types, or stays of every length up to a fortnight, it takes from a few seconds to several minutes.
 It can take longer still if many types are so oversold that half of the bookings need an upgrade, or
 if a stay that fills the hotel lasts for many years. `--together` takes about twice as long, and

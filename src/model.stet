@@ -222,7 +222,7 @@ pub fn Model.solve_with_fewest_upgrades(edit self) -> Bool {
 pub fn Model.solve_for_most_revenue(edit self) -> Bool {
   is_small =
     @type_count <= small_types and @most_rooms() <= small_rooms and @sales.size <= small_stays
-  tries = if is_small { Int.max_value() } else { search_effort / max(@program.variable_count(), 1) }
+  tries = if is_small { none } else { search_effort / max(@program.variable_count(), 1) }
   whole.solve_best(edit @program, @placements.values(), tries)
 }
 

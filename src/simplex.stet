@@ -232,8 +232,6 @@ fn Program.solve_without_nudges(edit self, settles: Bool) {
 // outweigh a preference. After it, this finds the values that gain most, and the most preferred of
 // those. Gains within `margin` count as equal. Only the values may be read until the next solve.
 pub fn Program.put_gains_first(edit self, margin: F64) {
-  if @variables.all(variable => variable.curve.pieces[0].gain == 0.0) { return }
-
   @drop_preferences()
   var tied = copy self
   for edit variable in tied.variables {

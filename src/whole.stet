@@ -43,20 +43,21 @@ fn search(edit program: Program, variables: [Size], edit last_stuck: Size?) -> B
 
 // Like `solve`, for a program whose gains and preferences are whole numbers. It goes on to the
 // whole solution that gains most, and is the most preferred of those. That can take exponential
-// time, so it settles for the best that it finds in `max_tries` more solves.
-pub fn solve_best(edit program: Program, variables: [Size], max_tries: Int) -> Bool {
+// time, so with `max_tries` it settles for the best that it finds in that many more solves.
+pub fn solve_best(edit program: Program, variables: [Size], max_tries: Int?) -> Bool {
   if not program.maximize() { return false }
 
   var unrounded = copy program, last_stuck: Size? = none, tries = max_tries
   if not search(edit program, variables, edit last_stuck) { return false }
 
-  if tries > 0 { improve(edit program, edit unrounded, variables, edit tries) }
+  improve(edit program, edit unrounded, variables, edit tries)
   true
 }
 
 // Branch and bound. `trial` has been solved, and no rounding of it can do better.
-fn improve(edit best: Program, edit trial: Program, variables: [Size], edit tries: Int) {
-  trial.put_gains_first(equal_gain)
+fn improve(edit best: Program, edit trial: Program, variables: [Size], edit tries: Int?) {
+  // Only a search that goes on to the end needs exact bounds, which are slow in a large program.
+  if tries is none { trial.put_gains_first(equal_gain) }
   if not is_better(trial, best) { return }
 
   variable = variables.first_where(number => is_fractional(trial, number)) else {
@@ -68,7 +69,7 @@ fn improve(edit best: Program, edit trial: Program, variables: [Size], edit trie
   for rounded in roundings(trial, variable) {
     if tries == 0 { break }
 
-    tries -= 1
+    tries = tries.map(left => left - 1)
     trial.reshape(variable, rounded)
     if trial.maximize() { improve(edit best, edit trial, variables, edit tries) }
   }
