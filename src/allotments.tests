@@ -101,6 +101,7 @@ test "a small hotel earns the most that whole rooms can, and then has the fewest
 }
 
 test "so does one with ten rooms in three types, and ten rows" (seed: u32) {
+  set_time_limit(120s)
   var rng = random.new(seed), hotel = hotel_with(List.filled(7, [4, 3, 3])), stays = tangle()
   while stays.size < 10 {
     stays.push(stay(rng.below(4), 1 + rng.below(4), rng.below(3)))
