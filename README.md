@@ -45,8 +45,8 @@ price, status or allotment, and no total of revenue.
   its share, and the rest go one each to the largest remainders, the earlier row first on a tie.
 - **Existing bookings to upgrade,** where a type is oversold. The forecast plays no part in which
   they are, even on a tie.
-- **The allotments' expected revenue,** and a ceiling that no allotments could beat. The ceiling lets
-  rooms be split, and has rounded prices, so even the best allotments can be below it. With
+- **The allotments' expected revenue,** and a ceiling that no allotments could beat. The ceiling
+  lets rooms be split, and has rounded prices, so even the best allotments can be below it. With
   `--together`, the shared revenue takes the ceiling's place.
 
 With up to three room types, ten rooms in all and ten forecast rows that have demand, the allotments
@@ -90,8 +90,8 @@ And on standard error:
   worth 250.00, so Monday's saver at 100 a night is open for 1, 3 and 4 nights, and closed for 2.
   Limits of 1 to 4 would sell the two nights at a loss.
 - Of the unbroken ranges of open stays, the one that's worth the most is kept. Its worth is each
-  row's demand times its revenue, added up exactly over the rate's forecast rows within it. On a tie,
-  as above, it's the range with the most open stays, and then the one with the shorter stays.
+  row's demand times its revenue, added up exactly over the rate's forecast rows within it. On a
+  tie, as above, it's the range with the most open stays, and then the one with the shorter stays.
 - A length that the forecast skips, such as 5 nights between rows for 3 and 7, is weighed at the
   lower nightly price of those two rows. If it wouldn't be open, it breaks the range too. It adds no
   worth. To give it a price of its own, add it with a demand of 0.
@@ -207,7 +207,8 @@ checks, and one that failed would stop the program:
 - That the forecast doesn't change which bookings are upgraded, and that a row with no demand
   changes no other line or total.
 - That the solver finishes. It's run on seasons that are full of ties, at every size of price, and
-  on years of stays by the week, whose prices have to be the same in any order of rows.
+  on years of stays by the week, whose prices have to be the same in any order of rows. More such
+  years are in slow/weeks.sh, which is run by hand.
 - That all the rows of one stay and price are in the same pool, adding up their demand, sharing its
   rooms among them, and that splitting a row changes no bid price.
 - With `--together`: which pools are certain, the shares, the sizes and values of the steps, the
