@@ -17,7 +17,7 @@ const least_share = 1e-3
 // The numbers of a limited variable, and of the one that takes from its limit.
 data Limit { variable: Size, given_up: Size }
 
-// Returns the price of each of `limited`, in a program that has been solved without preferences.
+// Returns the price of each of `limited`, in a program that has been solved for its prices.
 // They have no gain of their own, and can only be held back by the top of their range.
 pub fn prices(take program: Program, limited: [Size]) -> Map<Size, F64> {
   program.magnify(far)
@@ -32,29 +32,28 @@ pub fn prices(take program: Program, limited: [Size]) -> Map<Size, F64> {
 
   shares = rising.map(limit => Entry { index: limit.given_up, value: -1.0 })
   total = program.add_sum(shares, Curve.between(1.0, 1.0))
-  program.drop_preferences()
-  while not rising.is_empty() {
-    program.carry_on()
-
+  program.maximize_in_rounds((edit solved) => {
     // A variable that moved breaks even at every set of prices that reaches this level. Unless it's
     // held to that, later rounds have to make room for it by repeating this round's moves many
     // times over. That multiplies the level's rounding error, in round after round.
-    for variable in 0..own_variables { program.free_if_moved(variable, far) }
+    for variable in 0..own_variables { solved.free_if_moved(variable, far) }
 
-    level = -program.shadow_price(total)
-    most = rising.map(limit => -program.value(limit.given_up)).max() else panic("one is rising")
+    level = -solved.shadow_price(total)
+    most = rising.map(limit => -solved.value(limit.given_up)).max() else panic("one is rising")
     for limit in replace(edit rising, []) {
-      if -program.value(limit.given_up) < most * least_share {
+      if -solved.value(limit.given_up) < most * least_share {
         rising.push(limit)
         continue
       }
 
       // From now on it earns the level for each unit that's left unused, so its price can't fall.
       prices[limit.variable] = level
-      program.reshape(limit.variable, Curve.between(-far, 0.0, -level))
-      program.reshape(limit.given_up, Curve.between(0.0, 0.0))
+      solved.reshape(limit.variable, Curve.between(-far, 0.0, -level))
+      solved.reshape(limit.given_up, Curve.between(0.0, 0.0))
     }
-  }
+
+    not rising.is_empty()
+  })
 
   prices
 }

@@ -5,8 +5,7 @@ fn shared_prices(rival: F64) -> List<F64> {
   other = Entry { index: program.add(Curve.between(0.0, 2.0, rival)), value: 1.0 }
   users: List<List<Entry>> = [[guest], [guest, other], [guest]]
   limited = users.map(terms => program.add_sum(terms, Curve.between(-1.0, 1.0)))
-  expect program.maximize()
-  program.drop_preferences()
+  expect program.maximize(:prices)
   prices(program, limited).values().map(price => price.round_to(9))
 }
 
@@ -21,7 +20,6 @@ test "a limit that isn't reached has no price" {
   var program = Program.new()
   guest = Entry { index: program.add(Curve.between(0.0, 2.0, 90.0)), value: 1.0 }
   limit = program.add_sum([guest], Curve.between(-1.0, 3.0))
-  expect program.maximize()
-  program.drop_preferences()
+  expect program.maximize(:prices)
   expect prices(program, [limit]).values() == [0.0]
 }

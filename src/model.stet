@@ -157,8 +157,7 @@ pub fn Model.fine_room_values(take self) -> List<List<F64?>> {
 }
 
 pub fn Model.solve_with_fractions(edit self) {
-  if not @program.maximize() { panic("selling nothing always fits") }
-  @program.drop_preferences()
+  if not @program.maximize(:prices) { panic("selling nothing always fits") }
 }
 
 // The occupancy of each night and room type that has a room.

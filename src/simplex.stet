@@ -2,6 +2,10 @@
 // falls in steps across it, so a whole demand curve is one variable and one pivot can cross many of
 // its steps. Since every range is finite, any basis is a valid start, and a program that has been
 // changed carries on from its last solution.
+//
+// Solve it with `maximize`. There are two variations for special jobs: `maximize_exactly`, where
+// the smallest difference in gain counts, and `maximize_in_rounds`, for a long series of small
+// changes. Any of the three may follow any other, or any change.
 import random
 import ./basis { Basis, Entry, entries_of }
 
@@ -61,11 +65,12 @@ fn Variable.excess(self) -> F64 {
   @value - min(max(@value, @curve.corner(@at)), @curve.corner(@at + 1))
 }
 
-// Moves a variable that isn't basic to the corner that earns most at its price.
-fn Variable.settle(edit self, tie: F64) {
-  while @at < @curve.pieces.size and @gain(@at) > @price + tie { @at += 1 }
-  while @at > 0 and @gain(@at - 1) < @price - tie { @at -= 1 }
-  @value = @curve.corner(@at)
+// The corner that earns most at its price, for a variable that isn't basic. On a tie it stays put.
+fn Variable.best_corner(self, tie: F64) -> Int {
+  var at = @at
+  while at < @curve.pieces.size and @gain(at) > @price + tie { at += 1 }
+  while at > 0 and @gain(at - 1) < @price - tie { at -= 1 }
+  at
 }
 
 // If a variable that isn't basic would do about as well at the next corner, favors the one it's at.
@@ -200,59 +205,73 @@ pub fn Program.gain_over(self, other: Program) -> F64 {
 }
 
 // For a variable with no gain of its own, what the program would gain from each unit that it rose.
+// The last solve has to have been for the prices.
 pub fn Program.shadow_price(self, variable: Size) -> F64 { -@variables[variable].price }
+
+// What a solve has to find. `values` is quicker, but leaves its tie-breaks in the shadow prices.
+// `prices` goes on to take them out, and may end at other values that gain as much.
+pub type Goal = values | prices
 
 // Finds the values that gain most, or returns false if no values fit the ranges. Preferences and a
 // little noise break ties, which keeps the method from going in circles.
-pub fn Program.maximize(edit self) -> Bool {
+pub fn Program.maximize(edit self, goal: Goal) -> Bool {
   unit = @largest_gain() * preference_share
   var rng = random.new(1)
   for edit variable in @variables {
     variable.nudge = unit * (variable.preference + 0.01 * rng.float())
   }
 
-  @solve(settles: true)
-}
-
-// After `maximize`, takes the tie-breaks out of the shadow prices.
-pub fn Program.drop_preferences(edit self) { @solve_without_nudges(settles: true) }
-
-fn Program.solve_without_nudges(edit self, settles: Bool) {
-  @clear_nudges()
-  if not @solve(settles) {
-    panic("the ranges haven't changed, so the last solution still fits")
-  }
-
-  // Solving broke ties of its own. This takes those out too, and moves no variable.
-  @clear_nudges()
-  @refresh(tie: F64.infinity())
+  if not @pivot_to_end(:best) { return false }
+  if goal is :prices { @remove_nudges(:best) }
+  true
 }
 
 // In `maximize`, a preference can outweigh a gain that's tiny beside the largest, and noise can
-// outweigh a preference. After it, this finds the values that gain most, and the most preferred of
-// those. Gains within `margin` count as equal. Only the values may be read until the next solve.
-pub fn Program.put_gains_first(edit self, margin: F64) {
-  @drop_preferences()
+// outweigh a preference. This finds the values that gain most, and the most preferred of those, but
+// not their prices. Gains within `margin` count as equal. Some values have to fit the ranges.
+pub fn Program.maximize_exactly(edit self, margin: F64) {
+  @remove_nudges(:best)
   var tied = copy self
   for edit variable in tied.variables {
     (variable.curve, variable.at) = (variable.tied_range(margin), 0)
   }
 
-  if not tied.maximize() { panic("the last solution still fits") }
-  tied.drop_preferences()
+  if not tied.maximize(:prices) { panic("the last solution still fits") }
   for number, edit variable in @variables { variable.value = tied.value(number) }
 }
 
-// Does what `drop_preferences` does, after it has been called once, for a long series of small
-// changes. Most calls need no refresh, which would take far longer than their few pivots. So a
-// change must not move a price, or a variable that rests at a corner. If one then seems better off
-// at another corner, that's rounding error, and moving it could take thousands of pivots to undo.
-pub fn Program.carry_on(edit self) {
-  while @worst_row() is some(row) {
-    if @pivots >= pivots_between_refreshes or not @repair(row) {
-      return @solve_without_nudges(settles: false)
+// Solves for the prices, and again each time that `change` returns true. Some values always have to
+// fit the ranges.
+//
+// Most rounds skip the refresh, which would take far longer than their few pivots. So a change must
+// not move a price, or a variable that rests at a corner. If one then seems better off at another
+// corner, that's rounding error, and moving it could take thousands of pivots to undo.
+pub fn Program.maximize_in_rounds(edit self, change: fn(edit Program) -> Bool) {
+  @remove_nudges(:best)
+  loop {
+    while @worst_row() is some(row) {
+      if @pivots < pivots_between_refreshes and @repair(row) { continue }
+
+      @remove_nudges(:kept)
+      break
     }
+
+    if not change(edit self) { return }
   }
+}
+
+// Where a refresh puts the variables that aren't basic: each at the corner that's best for it at
+// its new price, or each at the one where it was.
+type Corners = best | kept
+
+// Solves the program with only its own gains, so that the prices are the true ones.
+fn Program.remove_nudges(edit self, corners: Corners) {
+  @clear_nudges()
+  if not @pivot_to_end(corners) { panic("some values fit the ranges") }
+
+  // Pivoting broke ties with nudges of its own.
+  @clear_nudges()
+  @refresh(:kept)
 }
 
 fn Program.clear_nudges(edit self) {
@@ -265,13 +284,15 @@ fn Program.largest_gain(self) -> F64 {
   largest
 }
 
-// Either answer is only given straight after a refresh, so rounding error can't build up in it.
-// A refresh moves variables to the corners that earn most only if it `settles`.
-fn Program.solve(edit self, settles: Bool) -> Bool {
-  tie = @largest_gain() * tie_share
+fn Program.tie(self) -> F64 { @largest_gain() * tie_share }
+
+// Pivots until every variable is in its range, or returns false if that can't be done. Either
+// answer is only given straight after a refresh, so rounding error can't build up in it.
+fn Program.pivot_to_end(edit self, corners: Corners) -> Bool {
+  tie = @tie()
   var rng = random.new(1)
   loop {
-    @refresh(if settles { tie } else { F64.infinity() })
+    @refresh(corners)
 
     // A pivot on a tie moves no price, and such pivots can go on without end.
     for edit variable in @variables {
@@ -288,7 +309,7 @@ fn Program.solve(edit self, settles: Bool) -> Bool {
 }
 
 // Factors the basis again, and works out every price and value from it.
-fn Program.refresh(edit self, tie: F64) {
+fn Program.refresh(edit self, corners: Corners) {
   @basis = Basis.factor(@columns, edit @basics)
   @pivots = 0
 
@@ -297,12 +318,14 @@ fn Program.refresh(edit self, tie: F64) {
   whole = @row_prices(List.filled(@rows.size, 0.0)).map(price => price.round())
   rest = @row_prices(whole)
 
+  tie = @tie()
   var values = List.filled(@rows.size, 0.0)
   for number, edit variable in @variables {
     variable.price = cost_at(whole, @columns[number]) + cost_at(rest, @columns[number])
     if variable.is_basic { continue }
 
-    variable.settle(tie)
+    if corners is :best { variable.at = variable.best_corner(tie) }
+    variable.value = variable.curve.corner(variable.at)
     for entry in @columns[number] { values[entry.index] -= entry.value * variable.value }
   }
 

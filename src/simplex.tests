@@ -11,8 +11,7 @@ test "solves a textbook program, with its shadow prices" {
   y = program.add(Curve.between(0.0, 100.0, 5.0))
   first = program.add_sum(terms([(y, 2.0)]), Curve.between(-1.0, 12.0))
   second = program.add_sum(terms([(x, 3.0), (y, 2.0)]), Curve.between(-1.0, 18.0))
-  expect program.maximize()
-  program.drop_preferences()
+  expect program.maximize(:prices)
   expect is_close(program.value(x), 2.0) and is_close(program.value(y), 6.0)
   expect is_close(program.shadow_price(first), 1.5) and is_close(program.shadow_price(second), 1.0)
 }
@@ -21,10 +20,10 @@ test "says when nothing fits, and carries on once something does" {
   var program = Program.new()
   x = program.add(Curve.between(3.0, 5.0, -1.0))
   limit = program.add_sum(terms([(x, 1.0)]), Curve.between(0.0, 2.0))
-  expect not program.maximize()
+  expect not program.maximize(:values)
 
   program.reshape(limit, Curve.between(4.0, 9.0))
-  expect program.maximize() and is_close(program.value(x), 4.0)
+  expect program.maximize(:values) and is_close(program.value(x), 4.0)
 }
 
 test "a preference breaks a tie" {
@@ -33,7 +32,7 @@ test "a preference breaks a tie" {
   x = program.add(Curve.between(0.0, 1.0, 7.0), preference)
   y = program.add(Curve.between(0.0, 1.0, 7.0))
   _ = program.add_sum(terms([(x, 1.0), (y, 1.0)]), Curve.between(0.0, 1.0))
-  expect program.maximize() and is_close(program.value(x), max(preference, 0.0))
+  expect program.maximize(:values) and is_close(program.value(x), max(preference, 0.0))
 }
 
 test "zooming in finds a third to more digits than a float has" {
@@ -41,8 +40,7 @@ test "zooming in finds a third to more digits than a float has" {
   x = program.add(Curve.between(0.0, 5.0, 6.0))
   limit = program.add_sum(terms([(x, 3.0)]), Curve.between(-1.0, 1.0))
   for _ in 0..5 {
-    expect program.maximize()
-    program.drop_preferences()
+    expect program.maximize(:prices)
     expect is_close(program.shadow_price(limit), 2.0)
     third = third * 1_000_000 + program.zoom(1e6, 1e5)[x].to_int_clamped()
   }
@@ -97,8 +95,8 @@ fn expect_optimal(program: Program) {
   }
 }
 
-test "random programs are solved, and again after each change" (seed: u32) {
-  var rng = random.new(seed), program = Program.new()
+fn random_program(edit rng: random.Rng) -> Program {
+  var program = Program.new()
   for _ in 0..=rng.below(40) { _ = program.add(random_curve(edit rng)) }
   for _ in 0..rng.below(40) {
     var weights = List.filled(program.variables.size, 0.0)
@@ -106,11 +104,34 @@ test "random programs are solved, and again after each change" (seed: u32) {
     _ = program.add_sum(entries_of(weights), random_curve(edit rng))
   }
 
+  program
+}
+
+test "random programs are solved, and again after each change" (seed: u32) {
+  var rng = random.new(seed), program = random_program(edit rng)
   for _ in 0..4 {
-    expect program.maximize()
-    program.drop_preferences()
+    expect program.maximize(:prices)
     expect_optimal(program)
     program.reshape(Size(rng.below(program.variables.size)), random_curve(edit rng))
+  }
+}
+
+test "any way of solving may follow any other, or a change" (seed: u32) {
+  var rng = random.new(seed), program = random_program(edit rng)
+  for _ in 0..8 {
+    var usual = copy program
+    expect usual.maximize(:prices)
+    match rng.below(4) {
+      0 => expect program.maximize(:values)
+      1 => expect program.maximize(:prices)
+      2 => program.maximize_exactly(1e-9)
+      else => program.maximize_in_rounds((edit _solved) => false)
+    }
+
+    expect is_close(program.gain_over(usual), 0.0)
+    if rng.below(2) == 0 {
+      program.reshape(Size(rng.below(program.variables.size)), random_curve(edit rng))
+    }
   }
 }
 
@@ -128,8 +149,7 @@ test "however many nights are chained, a price's rounding error is well within a
     last_night = [(occupancy, 1.0), (sold, -1.0)]
   }
 
-  expect program.maximize()
-  program.drop_preferences()
+  expect program.maximize(:prices)
   for (occupancy, gain) in nights {
     expect (program.shadow_price(occupancy) - gain).abs() <= largest * tie_share / 10.0
   }

@@ -16,7 +16,7 @@ const least_improvement = 0.75
 // near the fractional best, and may not be the best in whole numbers.
 pub fn solve(edit program: Program, variables: [Size]) -> Bool {
   var last_stuck: Size? = none
-  program.maximize() and search(edit program, variables, edit last_stuck)
+  program.maximize(:values) and search(edit program, variables, edit last_stuck)
 }
 
 // `last_stuck` is the variable whose rounding last failed. Trying it first keeps the search from
@@ -30,7 +30,7 @@ fn search(edit program: Program, variables: [Size], edit last_stuck: Size?) -> B
   curve = program.curve(variable)
   for rounded in roundings(program, variable) {
     program.reshape(variable, rounded)
-    if not program.maximize() {
+    if not program.maximize(:values) {
       last_stuck = variable
     } else if search(edit program, variables, edit last_stuck) {
       return true
@@ -45,7 +45,7 @@ fn search(edit program: Program, variables: [Size], edit last_stuck: Size?) -> B
 // whole solution that gains most, and is the most preferred of those. That can take exponential
 // time, so with `max_tries` it settles for the best that it finds in that many more solves.
 pub fn solve_best(edit program: Program, variables: [Size], max_tries: Int?) -> Bool {
-  if not program.maximize() { return false }
+  if not program.maximize(:values) { return false }
 
   var unrounded = copy program, last_stuck: Size? = none, tries = max_tries
   if not search(edit program, variables, edit last_stuck) { return false }
@@ -57,7 +57,7 @@ pub fn solve_best(edit program: Program, variables: [Size], max_tries: Int?) -> 
 // Branch and bound. `trial` has been solved, and no rounding of it can do better.
 fn improve(edit best: Program, edit trial: Program, variables: [Size], edit tries: Int?) {
   // Only a search that goes on to the end needs exact bounds, which are slow in a large program.
-  if tries is none { trial.put_gains_first(equal_gain) }
+  if tries is none { trial.maximize_exactly(equal_gain) }
   if not is_better(trial, best) { return }
 
   variable = variables.first_where(number => is_fractional(trial, number)) else {
@@ -71,7 +71,7 @@ fn improve(edit best: Program, edit trial: Program, variables: [Size], edit trie
 
     tries = tries.map(left => left - 1)
     trial.reshape(variable, rounded)
-    if trial.maximize() { improve(edit best, edit trial, variables, edit tries) }
+    if trial.maximize(:values) { improve(edit best, edit trial, variables, edit tries) }
   }
 
   trial.reshape(variable, curve)

@@ -47,7 +47,7 @@ test "finds quickly that only fractions fit, however many other choices there ar
     sides.append(add_triangle(edit program, if at == 30 { 1.0 } else { 0.0 }))
   }
 
-  expect program.maximize()
+  expect program.maximize(:values)
   expect not solve(edit program, sides)
 }
 
