@@ -4,7 +4,7 @@ import ./crowd { Crowd, crowds_of }
 import ./demand { Cents, Step }
 import ./hotel { Forecast, Hotel, RoomGrid, Stay }
 import ./inventory { Hold }
-import ./model { Model, Request }
+import ./model { Model, Request, ShadowPrices }
 import ./pool { Pool, pools_of }
 import ./queue { Queue }
 import ./runs { Run }
@@ -81,7 +81,7 @@ fn curve_of(ranked: [RateStep]) -> Curve {
 fn Market.bid_prices(edit self) -> BidPrices {
   claim prices_rooms(result, @left)
 
-  rounded_down(@model.room_values(), @left)
+  rounded_down(@model.price_whole_room_steps(), @left)
 }
 
 // The bid prices. If each day's arrivals are priced `together`, they come with the shared revenue.
@@ -122,7 +122,7 @@ fn Market.queues(self, crowds: Map<Size, Crowd>) -> Map<Stay, Queue> {
 }
 
 // Prices are rounded down, so that rounding never closes a stay that the solution sells.
-fn rounded_down(values: [List<F64?>], left: RoomGrid) -> BidPrices {
+fn rounded_down(values: ShadowPrices, left: RoomGrid) -> BidPrices {
   claim prices_rooms(result, left)
 
   var bids: BidPrices = []
@@ -149,7 +149,7 @@ pub fn Market.allot(edit self, verdicts: [Verdict]) -> List<Hold> {
     @model.replace_curve(stay, curve_of(rates))
   }
 
-  if not @model.solve_for_most_revenue() { panic("selling nothing always fits") }
+  @model.solve_for_most_revenue()
 
   var pool_rooms = List.filled(@pools.size, 0)
   for stay, rates in ranked {

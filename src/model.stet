@@ -22,7 +22,7 @@ const sliver = 1e-4
 // The search for the bookings' fewest upgrades stops after this many more solves.
 const upgrade_tries = 100
 
-// Within these sizes, the search for the best sales goes on to the end.
+// Within these sizes, the search for the best sales is exhaustive.
 const small_types = 3
 const small_rooms = 10
 const small_stays = 10
@@ -131,10 +131,12 @@ fn Model.add_night(edit self, changes: [List<Entry>], rooms: [Rooms]) {
 // Occupancy can't be negative anyway. A limit at zero could give an empty night a negative price.
 fn occupancy_up_to(rooms: F64) -> Curve { Curve.between(-1.0, rooms) }
 
-// Solves the program with fractions allowed, and returns the shadow price of each room type on each
-// night: the most even of the sets with the highest total. Selling nothing has to be allowed. Where
-// there's no room, there's no price.
-pub fn Model.room_values(edit self) -> List<List<F64?>> {
+// The shadow price of each room type on each night: the most even of the sets with the highest
+// total. Where there's no room, there's no price.
+pub type ShadowPrices = List<List<F64?>>
+
+// Solves and prices a model whose steps are whole rooms. Selling nothing has to be allowed.
+pub fn Model.price_whole_room_steps(edit self) -> ShadowPrices {
   @hold_back(sliver)
   @solve_with_fractions()
   values = @even_prices()
@@ -142,10 +144,9 @@ pub fn Model.room_values(edit self) -> List<List<F64?>> {
   values
 }
 
-// The same, for a solved model whose steps may be far narrower than a sliver. Holding one back
-// could pass over some, so the solution is first magnified until each step beside it is a whole
-// room.
-pub fn Model.fine_room_values(take self) -> List<List<F64?>> {
+// Prices a solved model whose steps may be far narrower than a sliver. Holding one back could pass
+// over some, so the solution is first magnified until each step beside it is a whole room.
+pub fn Model.price_narrow_steps(take self) -> ShadowPrices {
   @program.magnify(1.0)
   for variable in @priced() {
     top = @program.curve(variable).pieces[0].end
@@ -156,6 +157,7 @@ pub fn Model.fine_room_values(take self) -> List<List<F64?>> {
   @even_prices()
 }
 
+// Solves the program with rooms that may be split. Selling nothing has to be allowed.
 pub fn Model.solve_with_fractions(edit self) {
   if not @program.maximize(:prices) { panic("selling nothing always fits") }
 }
@@ -173,7 +175,7 @@ fn Model.priced(self) -> List<Size> {
 }
 
 // A room is worth nothing on a night that no stay covers.
-fn Model.even_prices(self) -> List<List<F64?>> {
+fn Model.even_prices(self) -> ShadowPrices {
   prices = even.prices(@program, @priced())
   var values = @rooms.map(night => night.map(rooms => if rooms > 0 { some(0.0) } else { none }))
   for at, night in @nights {
@@ -211,18 +213,24 @@ pub fn Model.solve_in_whole_rooms(edit self) -> Bool {
   whole.solve(edit @program, @placements.values())
 }
 
-// The same, for stays that earn nothing. It then looks for a solution with fewer upgraded nights.
+// Places stays that earn nothing in whole rooms, with as few upgraded nights as a quick search
+// finds. Returns false if they don't fit.
 pub fn Model.solve_with_fewest_upgrades(edit self) -> Bool {
-  whole.solve_best(edit @program, @placements.values(), upgrade_tries)
+  whole.solve_best(edit @program, @placements.values(), :quick(upgrade_tries))
 }
 
-// The same, for stays that earn. It then looks for a solution that earns more, or as much with
-// fewer upgraded nights.
-pub fn Model.solve_for_most_revenue(edit self) -> Bool {
+// Searches for the whole rooms that earn the most, and then have the fewest upgraded nights.
+// Selling nothing has to be allowed.
+pub fn Model.solve_for_most_revenue(edit self) {
+  if not whole.solve_best(edit @program, @placements.values(), @revenue_search()) {
+    panic("selling nothing always fits")
+  }
+}
+
+fn Model.revenue_search(self) -> whole.Search {
   is_small =
     @type_count <= small_types and @most_rooms() <= small_rooms and @sales.size <= small_stays
-  tries = if is_small { none } else { search_effort / max(@program.variable_count(), 1) }
-  whole.solve_best(edit @program, @placements.values(), tries)
+  if is_small { :exhaustive } else { :quick(search_effort / max(@program.variable_count(), 1)) }
 }
 
 // Once the placements are whole, so are the sales.

@@ -7,7 +7,7 @@
 // slice of a room.
 import big { Integer }
 import ./hotel { RoomGrid, Stay }
-import ./model { Model }
+import ./model { Model, ShadowPrices }
 import ./queue { Queue }
 import ./simplex { Curve }
 
@@ -23,7 +23,7 @@ const half_cent_tolerance = 1e-7
 const places = 64
 
 // A price for each night and room type that has a room, and the most that the steps earn, in cents.
-pub data Solution { values: List<List<F64?>>, revenue: i128 }
+pub data Solution { values: ShadowPrices, revenue: i128 }
 
 pub fn solve(left: RoomGrid, type_count: Size, take queues: Map<Stay, Queue>) -> Solution {
   var curves = Map<Stay, Curve>()
@@ -42,7 +42,7 @@ pub fn solve(left: RoomGrid, type_count: Size, take queues: Map<Stay, Queue>) ->
   }
 
   revenue = revenue_of(model, queues)
-  Solution { values: model.fine_room_values(), revenue }
+  Solution { values: model.price_narrow_steps(), revenue }
 }
 
 fn solve_and_split(edit model: Model, edit queues: Map<Stay, Queue>) {

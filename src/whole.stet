@@ -1,5 +1,8 @@
-// Rounds a linear program's solution to whole numbers, one variable at a time. The program is
-// solved again after each, so that the rest adapt.
+// Solves a linear program in whole numbers, in two stages.
+//
+// Rounding finds a first whole solution. It takes one variable at a time, and solves the program
+// again after each, so that the rest adapt. Branch and bound can then look for a better one, among
+// all the other ways to round.
 import ./simplex { Curve, Program }
 
 const tolerance = 1e-6
@@ -16,12 +19,12 @@ const least_improvement = 0.75
 // near the fractional best, and may not be the best in whole numbers.
 pub fn solve(edit program: Program, variables: [Size]) -> Bool {
   var last_stuck: Size? = none
-  program.maximize(:values) and search(edit program, variables, edit last_stuck)
+  program.maximize(:values) and round_all(edit program, variables, edit last_stuck)
 }
 
 // `last_stuck` is the variable whose rounding last failed. Trying it first keeps the search from
 // going through every combination of earlier roundings that have nothing to do with it.
-fn search(edit program: Program, variables: [Size], edit last_stuck: Size?) -> Bool {
+fn round_all(edit program: Program, variables: [Size], edit last_stuck: Size?) -> Bool {
   variable = variables
       .filter(number => is_fractional(program, number))
       .max_by(number => (last_stuck == number, fraction(program, number)))
@@ -32,7 +35,7 @@ fn search(edit program: Program, variables: [Size], edit last_stuck: Size?) -> B
     program.reshape(variable, rounded)
     if not program.maximize(:values) {
       last_stuck = variable
-    } else if search(edit program, variables, edit last_stuck) {
+    } else if round_all(edit program, variables, edit last_stuck) {
       return true
     }
   }
@@ -41,23 +44,29 @@ fn search(edit program: Program, variables: [Size], edit last_stuck: Size?) -> B
   false
 }
 
-// Like `solve`, for a program whose gains and preferences are whole numbers. It goes on to the
-// whole solution that gains most, and is the most preferred of those. That can take exponential
-// time, so with `max_tries` it settles for the best that it finds in that many more solves.
-pub fn solve_best(edit program: Program, variables: [Size], max_tries: Int?) -> Bool {
+// How hard to look for a better whole solution than the first.
+pub type Search =
+  | exhaustive         // Finds the best. That can take exponential time.
+  | quick(tries: Int)  // Settles for the best that it finds in this many more solves.
+
+// Like `solve`, for a program whose gains and preferences are whole numbers. It goes on to search
+// for the whole solution that gains most, and is the most preferred of those.
+pub fn solve_best(edit program: Program, variables: [Size], search: Search) -> Bool {
   if not program.maximize(:values) { return false }
 
-  var unrounded = copy program, last_stuck: Size? = none, tries = max_tries
-  if not search(edit program, variables, edit last_stuck) { return false }
+  var unrounded = copy program, last_stuck: Size? = none
+  if not round_all(edit program, variables, edit last_stuck) { return false }
 
-  improve(edit program, edit unrounded, variables, edit tries)
+  var rest_of_search = search
+  improve(edit program, edit unrounded, variables, edit rest_of_search)
   true
 }
 
 // Branch and bound. `trial` has been solved, and no rounding of it can do better.
-fn improve(edit best: Program, edit trial: Program, variables: [Size], edit tries: Int?) {
-  // Only a search that goes on to the end needs exact bounds, which are slow in a large program.
-  if tries is none { trial.maximize_exactly(equal_gain) }
+fn improve(edit best: Program, edit trial: Program, variables: [Size], edit search: Search) {
+  // A bound that's slightly low could rule out the best solution. But exact bounds are slow in a
+  // large program, and a quick search doesn't promise the best.
+  if search is :exhaustive { trial.maximize_exactly(equal_gain) }
   if not is_better(trial, best) { return }
 
   variable = variables.first_where(number => is_fractional(trial, number)) else {
@@ -67,11 +76,13 @@ fn improve(edit best: Program, edit trial: Program, variables: [Size], edit trie
 
   curve = trial.curve(variable)
   for rounded in roundings(trial, variable) {
-    if tries == 0 { break }
+    if search is :quick(tries) {
+      if tries == 0 { break }
+      search = :quick(tries - 1)
+    }
 
-    tries = tries.map(left => left - 1)
     trial.reshape(variable, rounded)
-    if trial.maximize(:values) { improve(edit best, edit trial, variables, edit tries) }
+    if trial.maximize(:values) { improve(edit best, edit trial, variables, edit search) }
   }
 
   trial.reshape(variable, curve)

@@ -55,13 +55,13 @@ test "the most preferred whole solution is found, whichever is rounded to first"
   var program = Program.new()
   best = each(0..3)
   sides = add_preferred_triangle(edit program, best)
-  expect solve_best(edit program, sides, 100)
+  expect solve_best(edit program, sides, :quick(100))
   expect value(program, sides[best]) == 1
 }
 
 test "with too many roundings to compare, the search still ends with a whole solution" {
   var program = Program.new(), sides = List<Size>()
   for at in 0..60 { sides.append(add_preferred_triangle(edit program, at % 3)) }
-  expect solve_best(edit program, sides, 100)
+  expect solve_best(edit program, sides, :quick(100))
   expect sides.sum(side => value(program, side)) == 60
 }
