@@ -82,6 +82,55 @@ test "a wrong file or option exits with 2" with scenarios {
   })
 }
 
+test "a spreadsheet's file is read, and its names are written back safely" with scenarios {
+  with_tool(() => {
+    write_hotel(
+      "",
+      """
+        2027-03-01,1,"twin, sea view",+BB,120.00,2,0
+        2027-03-01,1,suite,staff,119.99,1,0
+        """,
+    )
+    write_file(
+      "rooms",
+      "\u{feff}Rooms, Room_Type ,Rank,Floor\r\n1,suite,10,3\r\n1,\"twin, sea view\",-1,1\r\n,,,\r\n",
+    )
+    expect run_command("rooms forecast --csv limits").stdout == """
+      arrival,room_type,rate,min_nights,max_nights,status
+      "2027-03-01","twin, sea view","'+BB","1","1","open"
+      2027-03-01,suite,staff,,,closed
+
+      """
+  })
+}
+
+test "a second forecast for a stay and rate is refused, even with no demand" with scenarios {
+  with_tool(() => {
+    write_hotel(
+      "standard,1,2",
+      "2027-03-01,1,standard,flex,100.00,1,\n2027-03-01,1,standard,flex,120.00,0,",
+    )
+    expect run_command("rooms forecast") == CommandResult {
+      exit_code: 2,
+      stderr: "roomnight: forecast, line 3: line 2 has the same stay and rate\n",
+    }
+  })
+}
+
+test "a misnamed column is refused, even one whose cells may be blank" with scenarios {
+  with_tool(() => {
+    write_hotel("standard,1,2", "")
+    write_file(
+      "forecast",
+      "arrival,nights,room_type,rate,price,demand,stdev\n2027-03-01,1,standard,flex,100.00,1,2\n",
+    )
+    expect run_command("rooms forecast") == CommandResult {
+      exit_code: 2,
+      stderr: "roomnight: forecast, line 1: the column deviation is missing\n",
+    }
+  })
+}
+
 test "the help names the limits table" with scenarios {
   with_tool(() => {
     expect run_command("--help").stdout.contains("(one of nights, stays, upgrades, limits)")

@@ -54,3 +54,18 @@ test "a pool with a deviation adds up its variances" with scenarios {
       """
   })
 }
+
+test "0.1 and 0.3 tie for a pool's second room, and the later row shows the upgrade"
+    with scenarios {
+  with_tool(() => {
+    write_hotel(
+      "standard,1,1\nsuite,2,1",
+      "2027-03-01,1,standard,direct,200.00,0.1,\n2027-03-01,1,standard,web,200.00,0.3,",
+    )
+    expect run_command("rooms forecast --csv stays").stdout == stays_header + """
+      2027-03-01,1,standard,direct,200.00,12.31,187.69,standard,open,1,
+      2027-03-01,1,standard,web,200.00,12.31,187.69,standard,open,1,1 to suite
+
+      """
+  })
+}
