@@ -4,21 +4,16 @@ import ./demand { Cents, Demand }
 import ./hotel { Forecast, Hotel, RoomGrid, Stay }
 import ./plan { Plan }
 import ./pool
-import ./samples { Guest, certain, hotel_with, is_vacant, stay, without_room }
+import ./samples {
+  Guest, certain, hotel_with, is_vacant, stay, total_upgraded_nights, upgraded_nights, without_room,
+}
 
 // The revenue, and then the upgraded nights as a negative number, so that higher is better.
 type Score = (Int, Int)
 
 fn score_of(solved: Plan) -> Score {
-  var upgraded = 0
-  for hold in solved.allotments {
-    for given, rooms in hold.by_type { upgraded += rooms * upgraded_nights(hold.stay, given) }
-  }
-
-  (Int(solved.expected_revenue), -upgraded)
+  (Int(solved.expected_revenue), -total_upgraded_nights(solved.allotments))
 }
-
-fn upgraded_nights(asked: Stay, given: Size) -> Int { (given - asked.room_type) * asked.nights() }
 
 // Takes the guests in order of arrival, and keeps the best score for each set of rooms still free.
 fn best_score(hotel: Hotel, solved: Plan) -> Score {

@@ -3,7 +3,8 @@ import ./demand { Rooms }
 import ./hotel { RoomGrid }
 import ./inventory
 import ./samples {
-  can_honor, hotel_with, is_vacant, oversell, random_hotel, random_stay, stay, without_room,
+  can_honor, hotel_with, is_vacant, oversell, random_hotel, random_stay, stay,
+  total_upgraded_nights, upgraded_nights, without_room,
 }
 
 fn rooms_given(take rooms: RoomGrid, take bookings: List<Booking>) -> RoomGrid {
@@ -53,19 +54,10 @@ test "against trying every placing, none has fewer upgraded nights" (seed: u32) 
   var hotel = random_hotel(edit rng, nights, types, 2)
   oversell(edit hotel, edit rng, 16)
 
-  var upgraded = 0
-  for hold in place(hotel) {
-    for room_type, rooms in hold.by_type {
-      upgraded += rooms * upgraded_nights(hold.stay, room_type)
-    }
-  }
-
+  upgraded = total_upgraded_nights(place(hotel))
   expect not fits_within(hotel.rooms, hotel.bookings, upgraded - 1)
   expect fits_within(hotel.rooms, hotel.bookings, upgraded)
 }
-
-// A night counts once for each type that the guest goes up.
-fn upgraded_nights(asked: Stay, given: Size) -> Int { (given - asked.room_type) * asked.nights() }
 
 // Whether bookings of one room each can be placed with at most `limit` upgraded nights.
 fn fits_within(rooms: RoomGrid, bookings: [Booking], limit: Int) -> Bool {

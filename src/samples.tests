@@ -3,6 +3,7 @@ import random
 import time
 import ./demand { Cents, Demand, Rooms }
 import ./hotel { Booking, Forecast, Hotel, RoomGrid, Stay }
+import ./inventory { Hold }
 
 pub fn stay(arrival: Size, nights: Size, room_type: Size = 0) -> Stay {
   Stay { arrival, departure: arrival + nights, room_type }
@@ -84,4 +85,18 @@ pub fn is_vacant(rooms: RoomGrid, wanted: Stay, room_type: Size) -> Bool {
 pub fn without_room(take rooms: RoomGrid, wanted: Stay, room_type: Size) -> RoomGrid {
   for night in wanted.arrival..wanted.departure { rooms[night][room_type] -= 1 }
   rooms
+}
+
+// A night counts once for each type that the guest goes up.
+pub fn upgraded_nights(asked: Stay, given: Size) -> Int {
+  (given - asked.room_type) * asked.nights()
+}
+
+pub fn total_upgraded_nights(holds: [Hold]) -> Int {
+  var total = 0
+  for hold in holds {
+    for given, rooms in hold.by_type { total += rooms * upgraded_nights(hold.stay, given) }
+  }
+
+  total
 }
