@@ -1,11 +1,11 @@
 #!/usr/bin/env python3
 """Runs the built program on seasons in which every day has the same forecast, so that ties are everywhere."""
 import datetime
-import os
 import random
-import subprocess
 import sys
 from decimal import Decimal
+
+import roomnight
 
 FIRST_NIGHT = datetime.date(2027, 1, 1)
 OPTIONS = sys.argv[1:]
@@ -16,32 +16,28 @@ SECONDS_ALLOWED = 60
 
 def write_season(rooms, days, longest, price):
     """The lowest type is in more demand than it has rooms, and the others in less."""
-    with open("rooms.csv", "w") as file:
-        print("room_type,rank,rooms", file=file)
-        for rank, count in enumerate(rooms):
-            print(f"type {rank},{rank},{count}", file=file)
+    types, rows = [f"type {rank}" for rank in range(len(rooms))], []
+    for day in range(days):
+        arrival = FIRST_NIGHT + datetime.timedelta(day)
+        for nights in range(1, longest + 1):
+            for rank, count in enumerate(rooms):
+                demand = count * (0.84 if rank else 1.8) / sum(range(longest + 1))
+                nightly = price * (5 + 2 * rank) // 5
+                rows.append([arrival, nights, types[rank], "flex", nightly, f"{demand:.3f}", f"{demand**0.5:.2f}"])
 
-    with open("forecast.csv", "w") as file:
-        print("arrival,nights,room_type,rate,price,demand,deviation", file=file)
-        for day in range(days):
-            arrival = FIRST_NIGHT + datetime.timedelta(day)
-            for nights in range(1, longest + 1):
-                for rank, count in enumerate(rooms):
-                    demand = count * (0.84 if rank else 1.8) / sum(range(longest + 1))
-                    nightly = price * (5 + 2 * rank) // 5
-                    print(f"{arrival},{nights},type {rank},flex,{nightly},{demand:.3f},{demand**0.5:.2f}", file=file)
+    roomnight.write_rooms(types, rooms)
+    roomnight.write_forecast(rows)
 
 
 def expect_plan(**season):
     print(season, flush=True)
     write_season(**season)
-    command = [os.environ["PROGRAM"], "rooms.csv", "forecast.csv", *OPTIONS]
-    page = subprocess.check_output(command, text=True, timeout=SECONDS_ALLOWED)
+    page = roomnight.run(*OPTIONS, seconds_allowed=SECONDS_ALLOWED)
     if "--together" in OPTIONS:
-        assert page.splitlines()[3].startswith("Expected revenue if the rooms are shared: ")
+        assert page[3].startswith("Expected revenue if the rooms are shared: ")
         return
 
-    revenue, ceiling = (Decimal(line.split()[-1]) for line in page.splitlines()[2:4])
+    revenue, ceiling = (Decimal(line.split()[-1]) for line in page[2:4])
     assert Decimal("0.999") * ceiling <= revenue <= ceiling, (revenue, ceiling)
 
 

@@ -3,25 +3,21 @@
 import collections
 import csv
 import datetime
-import io
 import itertools
 import math
 import os
 import random
-import subprocess
 import sys
 from decimal import Decimal
 from statistics import NormalDist
 
+import roomnight
+
 TYPES = ["standard", "superior", "deluxe", "suite"]
 ROOMS = [160, 80, 40, 20]
 FIRST_NIGHT = datetime.date(2027, 1, 1)
+BOOKINGS = ["--bookings", "bookings.csv"]
 OPTIONS = sys.argv[1:]
-
-
-def write(name, header, rows):
-    with open(name, "w", newline="") as file:
-        csv.writer(file).writerows([header.split(",")] + rows)
 
 
 def write_hotel():
@@ -43,20 +39,19 @@ def write_hotel():
     # A wedding takes the rest of the suites, so that some stays are full.
     bookings.append([FIRST_NIGHT + datetime.timedelta(200), 3, "suite", 19])
 
-    write("rooms.csv", "room_type,rank,rooms", [[name, rank, ROOMS[rank]] for rank, name in enumerate(TYPES)])
-    write("bookings.csv", "arrival,nights,room_type,rooms", bookings)
-    write("forecast.csv", "arrival,nights,room_type,rate,price,demand,deviation", forecasts)
+    roomnight.write_rooms(TYPES, ROOMS)
+    roomnight.write_bookings(bookings)
+    roomnight.write_forecast(forecasts)
 
 
-def run(*options):
-    """Returns the output, and the seconds of computing that it took."""
-    command = [os.environ["PROGRAM"], "rooms.csv", "forecast.csv", "--bookings", "bookings.csv", *options]
+def timed_page(*options):
+    """Returns the page's lines, and the seconds of computing that it took."""
     before = os.times().children_user
-    return subprocess.check_output(command, text=True), os.times().children_user - before
+    return roomnight.run(*BOOKINGS, *options), os.times().children_user - before
 
 
 def printed(section):
-    return list(csv.DictReader(io.StringIO(run("--csv", section, *OPTIONS)[0])))
+    return roomnight.table(section, *BOOKINGS, *OPTIONS)
 
 
 def nights_of(row):
@@ -194,8 +189,8 @@ for forecast, row in zip(forecasts, stays):
         values = steps_above(cost, forecast, float(forecast["demand"]) / share, crowd**0.5)
         ceiling += share * sum(value - cost for value in values)
 
-(page, seconds), (_, usual_seconds) = run("--together"), run()
-from_allotments, shared = (float(line.split()[-1]) for line in page.splitlines()[2:4])
+(page, seconds), (_, usual_seconds) = timed_page("--together"), timed_page()
+from_allotments, shared = (float(line.split()[-1]) for line in page[2:4])
 assert abs(from_allotments - earned) < 0.01, (from_allotments, earned)
 assert 0.999999 * ceiling <= shared <= ceiling + 0.01, (shared, ceiling)
 assert seconds <= 5 * usual_seconds, (seconds, usual_seconds)

@@ -1,9 +1,9 @@
 #!/usr/bin/env python3
 """Prices together a day of every mix of the smallest and largest demands, deviations and prices that are allowed."""
 import itertools
-import os
-import subprocess
 from decimal import Decimal
+
+import roomnight
 
 AMOUNTS = ["5e-324", "1e-9", "4", "1000000"]
 DEAREST = Decimal(10_000_000_000)
@@ -13,16 +13,10 @@ SECONDS_ALLOWED = 120
 
 
 def page_for(rooms, rows):
-    with open("rooms.csv", "w") as file:
-        print(f"room_type,rank,rooms\nstandard,1,{rooms}", file=file)
-
-    with open("forecast.csv", "w") as file:
-        print("arrival,nights,room_type,rate,price,demand,deviation", file=file)
-        for rate, (price, demand, deviation) in enumerate(rows):
-            print(f"2027-03-02,1,standard,{rate},{price},{demand},{deviation}", file=file)
-
-    command = [os.environ["PROGRAM"], "rooms.csv", "forecast.csv", "--together"]
-    return subprocess.check_output(command, text=True, timeout=SECONDS_ALLOWED).splitlines()
+    """Each row is a price, a demand and a deviation."""
+    roomnight.write_rooms(["standard"], [rooms])
+    roomnight.write_forecast(["2027-03-02", 1, "standard", rate, *row] for rate, row in enumerate(rows))
+    return roomnight.run("--together", seconds_allowed=SECONDS_ALLOWED)
 
 
 demands = list(itertools.product(AMOUNTS, ["", "0"] + AMOUNTS))
