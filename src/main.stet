@@ -33,8 +33,11 @@ fn read_files(options: Options) -> Files {
   }
 }
 
+fn warn(message: Str) { Log.line("roomnight: {system.unquoted_line(message)}") }
+
 fn complain(exit_code: u8, message: Str) -> u8 {
-  io.report(exit_code, "roomnight: {system.unquoted_line(message)}")
+  warn(message)
+  exit_code
 }
 
 fn main() -> u8 {
@@ -57,10 +60,10 @@ fn main() -> u8 {
     report.page(hotel, solved)
   }
 
-  io.with_stdout(add => add(output)) catch e { return complain(3, "the output is incomplete: {e}") }
-  if options.section == :limits {
-    for message in report.left_out(hotel, solved) { _ = complain(0, message) }
+  io.with_stdout(add => add(output.text)) catch e {
+    return complain(3, "the output is incomplete: {e}")
   }
 
+  for warning in output.warnings { warn(warning) }
   0
 }

@@ -160,6 +160,6 @@ test "a damaged file is refused or solved, and never crashes or hangs" (
   files = Files { rooms: named[0], forecast: named[1], bookings: [named[2]] }
   _ = tasks.isolated(limits: tasks.Limits { cpu: :total(5s), memory: 1 << 28 }, () => {
     hotel = input.read_hotel(files) catch _ { return 0 }
-    report.page(hotel, plan.make(hotel, together) catch _ { return 0 }).size
+    report.page(hotel, plan.make(hotel, together) catch _ { return 0 }).text.size
   })
 }

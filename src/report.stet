@@ -15,11 +15,14 @@ pub table Section | title: Str? {
   limits          | none
 }
 
-data Table { columns: List<(Text, Align)>, rows: List<List<Text>> = [] }
+// What's printed, and the lines that follow it on standard error.
+pub data Output { text: Text, warnings: List<Text> = [] }
+
+data Table { columns: List<(Text, Align)>, rows: List<List<Text>> = [], warnings: List<Text> = [] }
 
 fn Table.with_header(self) -> List<List<Text>> { [@columns.map(column => column.0)] + @rows }
 
-pub fn page(hotel: Hotel, plan: Plan) -> Text {
+pub fn page(hotel: Hotel, plan: Plan) -> Output {
   var text = summary(plan)
   for section in Section.all {
     title = section.title else continue
@@ -30,23 +33,14 @@ pub fn page(hotel: Hotel, plan: Plan) -> Text {
     text.add(unicode.format_table(contents.with_header(), contents.columns.map(column => column.1)))
   }
 
-  text
+  Output { text }
 }
 
-pub fn spreadsheet(section: Section, hotel: Hotel, plan: Plan) -> Text {
+pub fn spreadsheet(section: Section, hotel: Hotel, plan: Plan) -> Output {
+  contents = table_of(section, hotel, plan)
   var writer = csv.Writer.for_people(',', line_ending: :lf)
-  for row in table_of(section, hotel, plan).with_header() { writer.write_row(row) }
-  writer.take_text()
-}
-
-// A message for each line of the limits that leaves out an open stay, in the table's order.
-pub fn left_out(hotel: Hotel, plan: Plan) -> List<Text> {
-  limits_of(hotel, plan).filter(limit => not limit.left_out.is_empty()).map(limit => {
-    Product { arrival, room_type, rate } = limit.product
-    product = "{hotel.dates[arrival]} {hotel.room_types[room_type]} {rate}"
-    lengths = limit.left_out.map(nights => "{nights}").join(", ")
-    "open stays left out of {product}: nights {lengths}"
-  })
+  for row in contents.with_header() { writer.write_row(row) }
+  Output { text: writer.take_text(), warnings: contents.warnings }
 }
 
 fn summary(plan: Plan) -> Text {
@@ -199,6 +193,7 @@ fn upgrades_text(hotel: Hotel, hold: Hold) -> Text {
 }
 
 fn limits_table(hotel: Hotel, plan: Plan) -> Table {
+  limits = limits_of(hotel, plan)
   Table {
     columns: [
       ("arrival", :left),
@@ -208,7 +203,8 @@ fn limits_table(hotel: Hotel, plan: Plan) -> Table {
       ("max_nights", :right),
       ("status", :left),
     ],
-    rows: limits_of(hotel, plan).map(limit => limit_cells(hotel, limit)),
+    rows: limits.map(limit => limit_cells(hotel, limit)),
+    warnings: limits.filter_map(limit => left_out_warning(hotel, limit)),
   }
 }
 
@@ -227,6 +223,15 @@ fn limit_cells(hotel: Hotel, limit: Limit) -> List<Text> {
   (arrival, room_type) = ("{hotel.dates[product.arrival]}", hotel.room_types[product.room_type])
   span = limit.span else return [arrival, room_type, product.rate, "", "", "closed"]
   [arrival, room_type, product.rate, "{span.shortest}", "{span.longest}", "open"]
+}
+
+fn left_out_warning(hotel: Hotel, limit: Limit) -> Text? {
+  if limit.left_out.is_empty() { return none }
+
+  Product { arrival, room_type, rate } = limit.product
+  product = "{hotel.dates[arrival]} {hotel.room_types[room_type]} {rate}"
+  lengths = limit.left_out.map(nights => "{nights}").join(", ")
+  "open stays left out of {product}: nights {lengths}"
 }
 
 // A total can be too large for a Decimal.

@@ -15,7 +15,7 @@ fn sample() -> Hotel {
 }
 
 test "the page has every table" {
-  expect page(sample(), plan.make(sample())) == """
+  expect page(sample(), plan.make(sample())).text == """
     Stays on sale: 1 of 3
     Booked rooms honored: 2, of which 1 upgraded
     Expected revenue from the allotments: 90.00
@@ -48,7 +48,7 @@ test "the page counts every upgraded room, and tells the revenue from its ceilin
     bookings: [Booking { stay: stay(0, 1), rooms: 4 }],
   }
 
-  text = page(hotel, Plan { ..plan.make(hotel), expected_revenue: 100, revenue_ceiling: 250 })
+  text = page(hotel, Plan { ..plan.make(hotel), expected_revenue: 100, revenue_ceiling: 250 }).text
   expect text.starts_with("""
     Stays on sale: 0 of 0
     Booked rooms honored: 4, of which 3 upgraded
@@ -60,7 +60,7 @@ test "the page counts every upgraded room, and tells the revenue from its ceilin
 }
 
 test "a spreadsheet has one table, and no cell that would run as a formula" {
-  expect spreadsheet(:stays, sample(), plan.make(sample())) == """
+  expect spreadsheet(:stays, sample(), plan.make(sample())).text == """
     arrival,nights,room_type,rate,revenue,bid_total,margin,priced_as,status,allotted,upgrades
     1970-01-01,1,twin,flex,90.00,90.00,0.00,suite,open,1,1 to suite
     "1970-01-01","1","twin","'=saver","89.95","90.00","-0.05","suite","closed","0",""
@@ -70,7 +70,7 @@ test "a spreadsheet has one table, and no cell that would run as a formula" {
 }
 
 test "the limits write names as the other tables do, and show a full rate as closed" {
-  expect spreadsheet(:limits, sample(), plan.make(sample())) == """
+  expect spreadsheet(:limits, sample(), plan.make(sample())).text == """
     arrival,room_type,rate,min_nights,max_nights,status
     1970-01-01,twin,flex,1,1,open
     "1970-01-01","twin","'=saver","","","closed"

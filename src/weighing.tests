@@ -34,7 +34,7 @@ fn Rows.solve(self, together: Bool) -> (Hotel, Plan)? {
 }
 
 fn lines_of(section: Section, solved: (Hotel, Plan)) -> List<Text> {
-  report.spreadsheet(section, solved.0, solved.1).lines().map(line => "{line}")
+  report.spreadsheet(section, solved.0, solved.1).text.lines().map(line => "{line}")
 }
 
 fn march(day: Int) -> Text { "2027-03-{day.zero_pad(2)}" }
