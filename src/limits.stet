@@ -100,9 +100,9 @@ pub fn limits_of(hotel: Hotel, plan: Plan) -> List<Limit> {
     }
   }
 
-  worths = worths_of(hotel.forecasts)
-  rows_by_product(hotel.forecasts, plan.verdicts, worths).map((product, rows) => {
-    span = span_of(plan.bids, hotel.room_types.size, rows)
+  places = decimal_places(hotel.forecasts.map(forecast => forecast.demand.mean))
+  rows_by_product(hotel.forecasts, plan.verdicts, places).map((product, rows) => {
+    span = best_span(plan.bids, hotel.room_types.size, rows)
     Limit { product, span, left_out: open_outside(span, rows) }
   })
 }
@@ -123,41 +123,61 @@ fn open_outside(span: Span?, rows: [Row]) -> List<Int> {
   lengths.filter(nights => nights < kept.shortest or nights > kept.longest).sorted()
 }
 
-fn worths_of(forecasts: [Forecast]) -> List<Integer> {
-  places = decimal_places(forecasts.map(forecast => forecast.demand.mean))
-  forecasts.map(forecast => in_units(forecast.demand.mean, places).mul_int(forecast.revenue))
-}
-
 fn rows_by_product(
   forecasts: [Forecast],
   verdicts: [Verdict],
-  worths: [Integer],
+  places: Size,
 ) -> Map<Product, List<Row>> {
   // Each forecast is under its own product, and nothing else is.
   claim every at, forecast in forecasts {
-    result.get(product_of(forecast)) is some(rows)
-      and rows.has(row_of(forecast, verdicts[at], worths[at]))
+    result.get(product_of(forecast)) is some(rows) and any row in rows {
+      row.stay == forecast.stay
+        and row.price == forecast.revenue / forecast.stay.nights()
+        and row.is_open == (verdicts[at] is :open(_))
+    }
   }
 
   claim every product, rows in result {
     rows.size > 0 and every row in rows {
       any at, forecast in forecasts {
-        is_for(product, forecast) and row == row_of(forecast, verdicts[at], worths[at])
+        is_for(product, forecast)
+          and row.stay == forecast.stay
+          and row.price == forecast.revenue / forecast.stay.nights()
+          and row.is_open == (verdicts[at] is :open(_))
+      }
+    }
+  }
+
+  // No row is given another's worth.
+  claim every product, rows in result {
+    every row in rows {
+      any forecast in forecasts {
+        is_for(product, forecast)
+          and row.stay == forecast.stay
+          and row.worth == worth_of(forecast, places)
       }
     }
   }
 
   var products = Map<Product, List<Row>>()
   for at, forecast in forecasts {
-    products.get_or_insert(product_of(forecast), [])
-      .push(row_of(forecast, verdicts[at], worths[at]))
+    products.get_or_insert(product_of(forecast), []).push(row_of(forecast, verdicts[at], places))
   }
 
   products
 }
 
-fn row_of(forecast: Forecast, verdict: Verdict, worth: Integer) -> Row {
-  Row { stay: forecast.stay, price: forecast.price(), is_open: verdict is :open(_), worth }
+fn row_of(forecast: Forecast, verdict: Verdict, places: Size) -> Row {
+  Row {
+    stay: forecast.stay,
+    price: forecast.price(),
+    is_open: verdict is :open(_),
+    worth: worth_of(forecast, places),
+  }
+}
+
+fn worth_of(forecast: Forecast, places: Size) -> Integer {
+  in_units(forecast.demand.mean, places).mul_int(forecast.revenue)
 }
 
 spec fn is_for(product: Product, forecast: Forecast) -> Bool {
@@ -199,22 +219,19 @@ spec fn is_safe(
     }
 }
 
-// The rows may be in any order.
-fn span_of(bids: BidPrices, type_count: Size, rows: [Row]) -> Span? {
-  claim if result is some(span) {
-    is_safe(bids, type_count, rows, span.shortest, span.longest)
-  } else {
-    every row in rows { not row.is_open }
-  }
-
-  best_span(bids, type_count, rows.sorted_by(row => row.stay.nights()))
-}
-
 // Each length between the two stays would be open at the lower of their prices.
 spec fn is_joined(bids: [List<Cents?>], type_count: Int, shorter: Row, longer: Row) -> Bool {
   every nights in shorter.stay.nights() + 1..longer.stay.nights() {
     can_end_after(bids, type_count, longer.stay, nights, min(shorter.price, longer.price))
   }
+}
+
+// No break comes between this row and the one before.
+spec fn continues(bids: [List<Cents?>], type_count: Int, rows: [Row], at: Int) -> Bool {
+  0 < at < rows.size
+    and rows[at - 1].is_open
+    and rows[at].is_open
+    and is_joined(bids, type_count, rows[at - 1], rows[at])
 }
 
 // The rows from `first` to `last` are open, and so is every length between them.
@@ -230,24 +247,90 @@ spec fn is_unbroken(
   }
 }
 
-spec fn total_worth(rows: [Row]) -> Int { rows.sum(row => row.worth.value()) }
-
-// No unbroken range that ends before the row `end` is worth more than this.
-spec fn is_most(bids: [List<Cents?>], type_count: Int, rows: [Row], end: Int, worth: Int) -> Bool {
-  every last in 0..end {
+// Every unbroken range is within one of these.
+spec fn holds_every_unbroken(
+  bids: [List<Cents?>],
+  type_count: Int,
+  rows: [Row],
+  ranges: [RowRange],
+) -> Bool {
+  every last in 0..rows.size {
     every first in 0..last + 1 {
       if is_unbroken(bids, type_count, rows, first, last) {
-        total_worth(rows[first..last + 1]) <= worth
+        any range in ranges { range.first <= first and last <= range.last }
       }
     }
   }
 }
 
-// Of the unbroken ranges of open stays, returns the one that's worth the most. On a tie, it's the
-// one with the most stays, and then the one with the shorter stays.
+spec fn total_worth(rows: [Row], first: Int, last: Int) -> Int {
+  rows[first..last + 1].sum(row => row.worth.value())
+}
+
+// No unbroken range is worth more than this.
+spec fn is_most(bids: [List<Cents?>], type_count: Int, rows: [Row], worth: Int) -> Bool {
+  every last in 0..rows.size {
+    every first in 0..last + 1 {
+      if is_unbroken(bids, type_count, rows, first, last) {
+        total_worth(rows, first, last) <= worth
+      }
+    }
+  }
+}
+
+proof fn unbroken_is_safe(
+  bids: [List<Cents?>],
+  type_count: Int,
+  rows: [Row],
+  first: Int,
+  last: Int,
+) {
+  require every at, row in rows {
+    every earlier in 0..at { rows[earlier].stay.nights() < row.stay.nights() }
+  }
+
+  require is_unbroken(bids, type_count, rows, first, last)
+  claim is_safe(bids, type_count, rows, rows[first].stay.nights(), rows[last].stay.nights())
+
+  if first < last { unbroken_is_safe(bids, type_count, rows, first, last - 1) }
+}
+
+proof fn best_is_most(
+  bids: [List<Cents?>],
+  type_count: Int,
+  rows: [Row],
+  ranges: [RowRange],
+  worth: Int,
+) {
+  require holds_every_unbroken(bids, type_count, rows, ranges)
+  require every range in ranges {
+    range.first <= range.last < rows.size and total_worth(rows, range.first, range.last) <= worth
+  }
+
+  claim is_most(bids, type_count, rows, worth)
+
+  prove every range in ranges {
+    every first in range.first..range.last + 1 {
+      every last in first..range.last + 1 { total_worth(rows, first, last) <= worth }
+    }
+  } by {
+    part_is_worth_no_more(rows, range.first, first, last, range.last)
+  }
+}
+
+proof fn part_is_worth_no_more(rows: [Row], start: Int, first: Int, last: Int, end: Int) {
+  require 0 <= start <= first <= last <= end < rows.size
+  claim total_worth(rows, first, last) <= total_worth(rows, start, end)
+
+  prove total_worth(rows, start, first - 1) >= 0
+  prove total_worth(rows, last + 1, end) >= 0
+}
+
+// The rows from `first` to `last`, in a list that's in order of length.
+data RowRange { first: Size, last: Size }
+
+// The span of the unbroken range of open stays that's worth the most. The rows may be in any order.
 fn best_span(bids: BidPrices, type_count: Size, rows: [Row]) -> Span? {
-  // The input refuses two forecasts for the same stay and rate.
-  require every at in 1..rows.size { rows[at - 1].stay.nights() < rows[at].stay.nights() }
   claim if result is some(span) {
     is_safe(bids, type_count, rows, span.shortest, span.longest)
   } else {
@@ -256,84 +339,100 @@ fn best_span(bids: BidPrices, type_count: Size, rows: [Row]) -> Span? {
 
   // No other unbroken range is worth more.
   claim if result is some(span) {
-    any last in 0..rows.size {
+    sorted = by_length(rows)
+    any last in 0..sorted.size {
       any first in 0..last + 1 {
-        rows[first].stay.nights() == span.shortest
-          and rows[last].stay.nights() == span.longest
-          and is_most(bids, type_count, rows, rows.size, total_worth(rows[first..last + 1]))
+        sorted[first].stay.nights() == span.shortest
+          and sorted[last].stay.nights() == span.longest
+          and is_most(bids, type_count, sorted, total_worth(sorted, first, last))
       }
     }
   }
 
-  prove every at, row in rows {
-    every earlier in 0..at { rows[earlier].stay.nights() < row.stay.nights() }
+  sorted = by_length(rows)
+  ranges = unbroken_ranges(bids, type_count, sorted)
+  best = try best_range(sorted, ranges)
+  prove every row in sorted { rows.has(row) }
+  prove every row in rows { sorted.has(row) }
+  proof unbroken_is_safe(bids, type_count, sorted, best.first, best.last)
+  proof best_is_most(bids, type_count, sorted, ranges, total_worth(sorted, best.first, best.last))
+  Span { shortest: sorted[best.first].stay.nights(), longest: sorted[best.last].stay.nights() }
+}
+
+fn by_length(rows: [Row]) -> List<Row> { rows.sorted_by(row => row.stay.nights()) }
+
+// Returns each range that goes as far as it can without a break, the shorter stays first.
+fn unbroken_ranges(bids: BidPrices, type_count: Size, rows: [Row]) -> List<RowRange> {
+  // The input refuses two forecasts for the same stay and rate.
+  require every at in 1..rows.size { rows[at - 1].stay.nights() < rows[at].stay.nights() }
+  claim every range in result { is_unbroken(bids, type_count, rows, range.first, range.last) }
+  claim holds_every_unbroken(bids, type_count, rows, result)
+
+  var ranges = List<RowRange>()
+  for at, row in rows {
+    invariant every range in ranges { is_unbroken(bids, type_count, rows, range.first, range.last) }
+    invariant if at > 0 and rows[at - 1].is_open {
+      ranges.size > 0 and ranges[ranges.size - 1].last == at - 1
+    }
+
+    invariant every range in ranges {
+      range.first == 0 or not continues(bids, type_count, rows, range.first)
+    }
+
+    invariant every done in 0..at {
+      if rows[done].is_open {
+        any range in ranges { range.first <= done <= range.last }
+      }
+    }
+
+    if not row.is_open { continue }
+
+    if at > 0 and rows[at - 1].is_open and can_sell_between(bids, type_count, rows[at - 1], row) {
+      ranges[ranges.size - 1].last = at
+    } else {
+      ranges.push(RowRange { first: at, last: at })
+    }
   }
 
-  var best: Span? = none, most_worth = Integer.from_int(0), most_stays = 0
-  var start = 0, worth = Integer.from_int(0)
-  spec var best_first = 0
-  spec var best_last = 0
-  for at, row in rows {
-    invariant 0 <= start <= at
-    invariant if start < at { worth.value() == total_worth(rows[start..at]) }
-    invariant start == 0
-      or not rows[start - 1].is_open
-      or (start < at and not is_joined(bids, type_count, rows[start - 1], rows[start]))
+  ranges
+}
 
-    invariant is_most(bids, type_count, rows, at, most_worth.value())
-    invariant if best is some(span) {
-      0 <= best_first <= best_last < at
-        and rows[best_first].stay.nights() == span.shortest
-        and rows[best_last].stay.nights() == span.longest
-        and most_worth.value() == total_worth(rows[best_first..best_last + 1])
+// Returns the range that's worth the most. On a tie, it's the one with the most stays, and then the
+// earlier one.
+fn best_range(rows: [Row], ranges: [RowRange]) -> RowRange? {
+  require every range in ranges { range.first <= range.last < rows.size }
+  claim if result is some(best) {
+    ranges.has(best) and every range in ranges {
+      total_worth(rows, range.first, range.last) <= total_worth(rows, best.first, best.last)
     }
+  } else {
+    ranges.is_empty()
+  }
 
-    invariant if start < at {
-      is_safe(bids, type_count, rows, rows[start].stay.nights(), rows[at - 1].stay.nights())
-    }
-
-    invariant if best is some(span) {
-      is_safe(bids, type_count, rows, span.shortest, span.longest)
-    } else {
-      most_stays == 0
-        and most_worth.value() == 0
-        and every earlier in rows[..at] { not earlier.is_open }
-    }
-
-    if not row.is_open {
-      start = at + 1
-      continue
-    }
-
-    if start < at and not can_sell_between(bids, type_count, rows[at - 1], row) { start = at }
-    prove is_safe(bids, type_count, rows, rows[start].stay.nights(), row.stay.nights())
-    worth = if start == at { row.worth } else { worth.add(row.worth) }
-    prove worth.value() == total_worth(rows[start..at + 1])
-    prove every first in start..at + 1 { total_worth(rows[first..at + 1]) <= worth.value() } by {
-      prove total_worth(rows[start..first]) >= 0
-    }
-
-    stays = at + 1 - start
+  var best = try ranges.first(), most_worth = best.worth(rows)
+  for range in ranges[1..] {
+    worth = range.worth(rows)
     order = worth.compare(most_worth)
-    if order > 0 or (order == 0 and stays > most_stays) {
-      (most_worth, most_stays) = (worth, stays)
-      spec best_first = start
-      spec best_last = at
-      best = Span { shortest: rows[start].stay.nights(), longest: row.stay.nights() }
+    if order > 0 or (order == 0 and range.stays() > best.stays()) {
+      (best, most_worth) = (range, worth)
     }
   }
 
   best
 }
 
+fn RowRange.stays(self) -> Int { @last - @first + 1 }
+
+fn RowRange.worth(self, rows: [Row]) -> Integer {
+  claim result.value() == total_worth(rows, @first, @last)
+
+  var worth = Integer.from_int(0)
+  for row in rows[@first..@last + 1] { worth = worth.add(row.worth) }
+  worth
+}
+
 // A length that the forecast skips has no price, so it has to be open at the lower of these two.
 fn can_sell_between(bids: BidPrices, type_count: Size, shorter: Row, longer: Row) -> Bool {
-  claim if result {
-    every nights in shorter.stay.nights() + 1..longer.stay.nights() {
-      can_end_after(bids, type_count, longer.stay, nights, longer.price)
-    }
-  }
-
   claim result == is_joined(bids, type_count, shorter, longer)
 
   is_open = open_lengths(bids, type_count, longer.stay, min(shorter.price, longer.price))
