@@ -1,5 +1,5 @@
 import random
-import ./demand { Demand }
+import ./demand { Cents, Demand }
 import ./samples { certain, hotel_with, stay }
 import ./verdict { BidPrices, decide }
 
