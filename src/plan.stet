@@ -4,6 +4,7 @@ import ./bookings
 import ./hotel { Booking, Forecast, Hotel, RoomGrid }
 import ./inventory { Hold, has_room, is_in_hotel, leaves, rooms_held, rooms_left }
 import ./market { Market }
+import ./prices { Prices }
 import ./verdict { BidPrices, Verdict, decide, is_justified, is_quoted, prices_rooms }
 
 pub data Plan {
@@ -116,13 +117,19 @@ pub fn make(hotel: Hotel, together: Bool = false) -> Plan {
   if not honors(booked, hotel.bookings) { panic("every booking is placed") }
   left = rooms_left(hotel.rooms, booked) else panic("the bookings fit")
 
-  var market = Market.new(hotel, left)
-  (bids, shared_revenue) = market.prices(together)
+  market = Market.new(hotel, left)
+  var model = market.model()
+  Prices { bids, shared_revenue } = if together {
+    prices.together(market, edit model)
+  } else {
+    prices.apart(market, edit model)
+  }
+
   verdicts = hotel.forecasts.map(forecast => {
     decide(bids, hotel.room_types.size, forecast.stay, forecast.revenue)
   })
 
-  allotments = market.allot(verdicts)
+  allotments = market.allot(edit model, verdicts)
   if not follows(allotments, hotel.forecasts, verdicts) { panic("only open stays have rooms") }
   spare = rooms_left(left, allotments) else panic("the allotments fit")
 

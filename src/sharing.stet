@@ -6,9 +6,12 @@
 // crowd are that much smaller. So the solver then zooms in on its solution, until it can see each
 // slice of a room.
 import big { Integer }
-import ./hotel { RoomGrid, Stay }
+import ./crowd { Crowd }
+import ./hotel { Stay }
+import ./market { Market, rooms_for_stay }
 import ./model { Model, ShadowPrices }
 import ./queue { Queue }
+import ./runs { Run }
 import ./simplex { Curve }
 
 // After a zoom, the last solution is out by less than a unit, so the true one is far from the
@@ -25,11 +28,11 @@ const places = 64
 // A price for each night and room type that has a room, and the most that the steps earn, in cents.
 pub data Solution { values: ShadowPrices, revenue: i128 }
 
-pub fn solve(left: RoomGrid, type_count: Size, take queues: Map<Stay, Queue>) -> Solution {
-  var curves = Map<Stay, Curve>()
+pub fn solve(market: Market, crowds: Map<Size, Crowd>) -> Solution {
+  var queues = queues_of(market, crowds), curves = Map<Stay, Curve>()
   for stay, queue in queues { curves[stay] = queue.curve() }
 
-  var model = Model.new(left, type_count, curves)
+  var model = Model.new(market.left, market.type_count, curves)
   solve_and_split(edit model, edit queues)
   while queues.any((_, queue) => queue.has_slices_under_unit()) {
     for stay, shift in model.zoom(F64(zoom_factor), far) {
@@ -43,6 +46,28 @@ pub fn solve(left: RoomGrid, type_count: Size, take queues: Map<Stay, Queue>) ->
 
   revenue = revenue_of(model, queues)
   Solution { values: model.price_narrow_steps(), revenue }
+}
+
+// A pool that's in none of these crowds keeps its whole-room steps.
+fn queues_of(market: Market, crowds: Map<Size, Crowd>) -> Map<Stay, Queue> {
+  var shared = Map<Size, List<Run>>()
+  for _, crowd in crowds {
+    revenues = crowd.members.map(member => market.pools[member.pool].revenue)
+    for at, steps in runs.of_crowd(crowd, revenues) { shared[crowd.members[at].pool] = steps }
+  }
+
+  var stay_pools = Map<Stay, List<Size>>(), queues = Map<Stay, Queue>()
+  for at, pool in market.pools { stay_pools.get_or_insert(pool.stay, []).push(at) }
+  for stay, numbers in stay_pools {
+    room = crowds.get(stay.arrival)?.variance else Integer.from_int(1)
+    offered = numbers.flat_map(at => {
+      shared.swap_remove(at) else market.steps[at].map(step => Run.of_step(step, room))
+    })
+
+    queues[stay] = Queue(offered, room, rooms_for_stay(market.left, market.type_count, stay))
+  }
+
+  queues
 }
 
 fn solve_and_split(edit model: Model, edit queues: Map<Stay, Queue>) {
