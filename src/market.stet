@@ -1,11 +1,10 @@
-// Sets the forecast demand against the rooms that the bookings have left.
+// Turns the forecast into steps that compete for the rooms that the bookings have left. The prices,
+// the allotments and the totals of revenue are all worked out from these.
 import ./demand { Step }
 import ./hotel { Forecast, Hotel, RoomGrid, Stay }
-import ./inventory { Hold }
-import ./model { Model, Request }
+import ./model { Model }
 import ./pool { Pool, pools_of }
 import ./simplex { Curve, Piece }
-import ./verdict { BidPrices, Verdict }
 
 pub type Market {
   pub readonly forecasts: [Forecast],
@@ -28,7 +27,7 @@ pub fn Market.new(hotel: Hotel, left: RoomGrid) -> Market {
 // The linear program of the pools' steps, which isn't solved yet.
 pub fn Market.model(self) -> Model {
   var curves = Map<Stay, Curve>()
-  for stay, ranked in rank_steps(@pools, @steps) { curves[stay] = curve_of(ranked) }
+  for stay, ranked in @ranked_steps() { curves[stay] = curve_of(ranked) }
   Model.new(@left, @type_count, curves)
 }
 
@@ -44,90 +43,29 @@ pub fn rooms_for_stay(left: RoomGrid, type_count: Size, stay: Stay) -> Size {
   total
 }
 
-data RateStep { pool: Size, step: Step }
+pub data PoolStep { pool: Size, step: Step }
 
-// Rates for the same stay compete for the same rooms, so their steps are merged, the best first.
+// Pools for the same stay compete for the same rooms, so their steps are merged, the best first.
 // A stay that has no pool isn't listed, so a row with no demand never reaches the solver.
-fn rank_steps(pools: [Pool], steps: [List<Step>]) -> Map<Stay, List<RateStep>> {
-  var ranked = Map<Stay, List<RateStep>>()
-  for at, pool in pools {
+pub fn Market.ranked_steps(self) -> Map<Stay, List<PoolStep>> {
+  var ranked = Map<Stay, List<PoolStep>>()
+  for at, pool in @pools {
     edit merged = ranked.get_or_insert(pool.stay, [])
-    for step in steps[at] { merged.push(RateStep { pool: at, step }) }
+    for step in @steps[at] { merged.push(PoolStep { pool: at, step }) }
   }
 
-  for _, edit merged in ranked { merged.sort_by_int(rate => -rate.step.value) }
+  for _, edit merged in ranked { merged.sort_by_int(each => -each.step.value) }
   ranked
 }
 
-fn curve_of(ranked: [RateStep]) -> Curve {
+pub fn curve_of(ranked: [PoolStep]) -> Curve {
   if ranked.is_empty() { return Curve.between(0.0, 0.0) }
 
   var pieces = List<Piece>(), rooms = 0
-  for rate in ranked {
-    rooms += rate.step.rooms
-    pieces.push(Piece { end: F64(rooms), gain: F64(rate.step.value) })
+  for each in ranked {
+    rooms += each.step.rooms
+    pieces.push(Piece { end: F64(rooms), gain: F64(each.step.value) })
   }
 
   Curve { start: 0.0, pieces }
-}
-
-// Shares out whole rooms among the open stays. There's a verdict and a hold for each forecast.
-pub fn Market.allot(self, edit model: Model, verdicts: [Verdict]) -> List<Hold> {
-  var ranked = rank_steps(@pools, @steps)
-  for stay, edit rates in ranked {
-    rates.retain(rate => @pools[rate.pool].verdict(verdicts) is :open(_))
-    model.replace_curve(stay, curve_of(rates))
-  }
-
-  model.solve_for_most_revenue()
-
-  var pool_rooms = List.filled(@pools.size, 0)
-  for stay, rates in ranked {
-    var sold = model.rooms_sold(stay)
-    for rate in rates {
-      rooms = min(sold, rate.step.rooms)
-      pool_rooms[rate.pool] += rooms
-      sold -= rooms
-    }
-  }
-
-  var requests = @forecasts.map(forecast => Request { stay: forecast.stay, rooms: 0 })
-  for at, pool in @pools {
-    for member, rooms in pool.share(pool_rooms[at]) { requests[pool.rows[member]].rooms = rooms }
-  }
-
-  model.holds(requests)
-}
-
-// What the allotments are expected to earn, in cents.
-pub fn Market.expected_revenue(self, allotments: [Hold]) -> i128 {
-  var total = i128(0)
-  for at, pool in @pools {
-    var rooms = pool.rows.sum(row => allotments[row].rooms())
-    for step in @steps[at] {
-      total += i128(min(rooms, step.rooms)) * step.value
-      rooms -= min(rooms, step.rooms)
-    }
-  }
-
-  total
-}
-
-// No allotments can be expected to earn more than this: every room's bid price, and whatever each
-// step would earn above its own bid prices. That holds for any prices, and is least for the right
-// ones, so it shows how good a plan is without trusting the solver.
-pub fn Market.revenue_ceiling(self, bids: BidPrices, verdicts: [Verdict]) -> i128 {
-  var total = i128(0)
-  for night, prices in bids {
-    for room_type, price in prices {
-      if price is some(bid) { total += i128(bid) * @left[night][room_type] }
-    }
-  }
-
-  for at, pool in @pools {
-    :open(offer) = pool.verdict(verdicts) else continue
-    for step in @steps[at] { total += i128(max(step.value - offer.cost, 0)) * step.rooms }
-  }
-
-  total
 }

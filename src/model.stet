@@ -53,7 +53,7 @@ pub fn Model.new(rooms: RoomGrid, type_count: Size, curves: Map<Stay, Curve>) ->
   var model = Model { program: Program.new(), rooms, type_count, nights }
 
   // No ladder can reach this many rooms, so only occupancy ever takes a price.
-  unreachable = F64(model.most_rooms()) + 1.0
+  unreachable = F64(model.hotel_size()) + 1.0
   var changes = List.filled(nights.size + 1, List.filled(type_count, List<Entry>()))
   for at, night in nights {
     for stay in starting[night] {
@@ -78,7 +78,7 @@ fn covered_nights(starting: [List<Stay>]) -> List<Size> {
 }
 
 // The most rooms, of all types, on any of the program's nights.
-fn Model.most_rooms(self) -> Int { @nights.map(night => @rooms[night].sum()).max() else 0 }
+fn Model.hotel_size(self) -> Int { @nights.map(night => @rooms[night].sum()).max() else 0 }
 
 // Adds the rungs from `lowest`'s room type up, and notes their arrivals and departures in
 // `changes`, which starts on the night that they arrive.
@@ -229,7 +229,7 @@ pub fn Model.solve_for_most_revenue(edit self) {
 
 fn Model.revenue_search(self) -> whole.Search {
   is_small =
-    @type_count <= small_types and @most_rooms() <= small_rooms and @sales.size <= small_stays
+    @type_count <= small_types and @hotel_size() <= small_rooms and @sales.size <= small_stays
   if is_small { :exhaustive } else { :quick(search_effort / max(@program.variable_count(), 1)) }
 }
 

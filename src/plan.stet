@@ -1,10 +1,12 @@
 // Makes the plan, and holds it to the hotel's rules. The solver works in floats and isn't proved,
 // so what it proposes is checked here in whole numbers.
+import ./allotments { allot }
 import ./bookings
 import ./hotel { Booking, Forecast, Hotel, RoomGrid }
 import ./inventory { Hold, has_room, is_in_hotel, leaves, rooms_held, rooms_left }
 import ./market { Market }
 import ./prices { Prices }
+import ./revenue
 import ./verdict { BidPrices, Verdict, decide, is_justified, is_quoted, prices_rooms }
 
 pub data Plan {
@@ -129,12 +131,12 @@ pub fn make(hotel: Hotel, together: Bool = false) -> Plan {
     decide(bids, hotel.room_types.size, forecast.stay, forecast.revenue)
   })
 
-  allotments = market.allot(edit model, verdicts)
+  allotments = allot(market, edit model, verdicts)
   if not follows(allotments, hotel.forecasts, verdicts) { panic("only open stays have rooms") }
   spare = rooms_left(left, allotments) else panic("the allotments fit")
 
-  expected_revenue = market.expected_revenue(allotments)
-  revenue_ceiling = market.revenue_ceiling(bids, verdicts)
+  expected_revenue = revenue.expected(market, allotments)
+  revenue_ceiling = revenue.ceiling(market, bids, verdicts)
   Plan {
     booked,
     left,

@@ -23,8 +23,8 @@ pub type Queue {
   far: F64 = F64.infinity(),
 }
 
-pub fn Queue.new(take runs: List<Run>, room: Integer, most_rooms: Size) -> Queue {
-  var queue = Queue { room, limit: room.mul_int(most_rooms) }
+pub fn Queue.new(take runs: List<Run>, room: Integer, rooms_for_stay: Size) -> Queue {
+  var queue = Queue { room, limit: room.mul_int(rooms_for_stay) }
   queue.line_up(runs)
   queue
 }
