@@ -1,7 +1,8 @@
 // The pools that arrive on one day are a crowd. Each may be a long shot, while together they're
 // sure to come, so each is valued as its share of the whole crowd.
 import big { Integer }
-import ./pool { Pool, decimal_places, in_units }
+import ./decimals { Unit }
+import ./pool { Pool }
 
 // A pool's number, and its mean and variance in its crowd's units. Its share is its variance
 // divided by the crowd's.
@@ -15,24 +16,26 @@ pub fn crowds_of(pools: [Pool]) -> Map<Size, Crowd> {
   var crowds = Map<Size, Crowd>()
   for day, numbers in days_of(pools) {
     parts = numbers.flat_map(number => pools[number].parts)
-    places = decimal_places(parts.flat_map(part => [part.mean, part.deviation else 0.0]))
-    members = numbers.map(number => member_of(pools, number, places))
-    var variance = Integer.from_int(0)
-    for member in members { variance = variance.add(member.variance) }
+    unit = Unit.fitting(parts.flat_map(part => [part.mean, part.deviation else 0.0]))
+    members = numbers.map(number => member_of(pools, number, unit))
+    variance = decimals.total(members.map(member => member.variance))
     is_poisson = parts.all(part => part.deviation is none)
-    crowds[day] = Crowd { members, variance, one: in_units(1.0, 2 * places), is_poisson }
+    crowds[day] = Crowd { members, variance, one: unit.squared().count(1.0), is_poisson }
   }
 
   crowds
 }
 
-// The rows have `places` decimal places, so a deviation's square has twice as many.
-fn member_of(pools: [Pool], number: Size, places: Size) -> Member {
+// The rows are whole in `unit`, so their variances are whole in its square.
+//
+// The pool's own deviation won't do here, since `combined` in pool.stet works it out in floats. A
+// crowd's shares have to add up to exactly 1, and a tiny deviation's square would be lost.
+fn member_of(pools: [Pool], number: Size, unit: Unit) -> Member {
   var mean = Integer.from_int(0), variance = Integer.from_int(0)
   for part in pools[number].parts {
-    guests = in_units(part.mean, 2 * places)
+    guests = unit.squared().count(part.mean)
     mean = mean.add(guests)
-    variance = variance.add(part.deviation.map(each => in_units(each, places).pow(2)) else guests)
+    variance = variance.add(part.deviation.map(each => unit.count(each).pow(2)) else guests)
   }
 
   Member { pool: number, mean, variance }

@@ -1,9 +1,9 @@
 // Gives each rate a shortest and a longest stay. A booking system sells every length between the
 // two, so they can't reach across a stay that isn't open.
 import big { Integer }
+import ./decimals { Unit }
 import ./hotel { Forecast, Hotel }
 import ./plan { Plan }
-import ./pool { decimal_places, in_units }
 import ./spans { Row, Span, best_span }
 import ./verdict { Verdict, can_end_after }
 
@@ -93,8 +93,8 @@ pub fn limits_of(hotel: Hotel, plan: Plan) -> List<Limit> {
     }
   }
 
-  places = decimal_places(hotel.forecasts.map(forecast => forecast.demand.mean))
-  rows_by_product(hotel.forecasts, plan.verdicts, places).map((product, rows) => {
+  unit = Unit.fitting(hotel.forecasts.map(forecast => forecast.demand.mean))
+  rows_by_product(hotel.forecasts, plan.verdicts, unit).map((product, rows) => {
     span = best_span(plan.bids, hotel.room_types.size, rows)
     Limit { product, span, left_out: open_outside(span, rows) }
   })
@@ -119,7 +119,7 @@ fn open_outside(span: Span?, rows: [Row]) -> List<Int> {
 fn rows_by_product(
   forecasts: [Forecast],
   verdicts: [Verdict],
-  places: Size,
+  unit: Unit,
 ) -> Map<Product, List<Row>> {
   // Each forecast is under its own product, and nothing else is.
   claim every at, forecast in forecasts {
@@ -147,30 +147,30 @@ fn rows_by_product(
       any forecast in forecasts {
         is_for(product, forecast)
           and row.stay == forecast.stay
-          and row.worth == worth_of(forecast, places)
+          and row.worth == worth_of(forecast, unit)
       }
     }
   }
 
   var products = Map<Product, List<Row>>()
   for at, forecast in forecasts {
-    products.get_or_insert(product_of(forecast), []).push(row_of(forecast, verdicts[at], places))
+    products.get_or_insert(product_of(forecast), []).push(row_of(forecast, verdicts[at], unit))
   }
 
   products
 }
 
-fn row_of(forecast: Forecast, verdict: Verdict, places: Size) -> Row {
+fn row_of(forecast: Forecast, verdict: Verdict, unit: Unit) -> Row {
   Row {
     stay: forecast.stay,
     price: forecast.price(),
     is_open: verdict is :open(_),
-    worth: worth_of(forecast, places),
+    worth: worth_of(forecast, unit),
   }
 }
 
-fn worth_of(forecast: Forecast, places: Size) -> Integer {
-  in_units(forecast.demand.mean, places).mul_int(forecast.revenue)
+fn worth_of(forecast: Forecast, unit: Unit) -> Integer {
+  unit.count(forecast.demand.mean).mul_int(forecast.revenue)
 }
 
 spec fn is_for(product: Product, forecast: Forecast) -> Bool {

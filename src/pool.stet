@@ -1,6 +1,6 @@
 // Forecasts for the same stay at the same price are one pool of guests, whatever their rates are
 // called. Valued apart, each of many small ones would be a long shot.
-import big { Integer }
+import ./decimals { Unit, exact_sum }
 import ./demand { Cents, Demand }
 import ./hotel { Forecast, Stay }
 import ./verdict { Verdict }
@@ -41,6 +41,9 @@ pub fn pools_of(forecasts: [Forecast]) -> List<Pool> {
 }
 
 // The means add up, and so do the variances. A Poisson part's variance is its mean.
+//
+// This deviation only gives the chances of whole-room steps, so a float will do. Shares need more,
+// and `member_of` in crowd.stet adds the same variance up exactly for them.
 fn combined(parts: [Demand]) -> Demand {
   mean = exact_sum(parts.map(part => part.mean))
   deviations = parts.filter_map(part => part.deviation)
@@ -56,10 +59,11 @@ pub fn Pool.verdict(self, verdicts: [Verdict]) -> Verdict { verdicts[@rows[0]] }
 // Shares rooms among the pool's rows, in proportion to their demand. Each gets the whole part of
 // its share, and the rest go one each to the largest remainders, the earlier row first on a tie.
 pub fn Pool.share(self, rooms: Size) -> List<Size> {
-  exact = Decimals.of(@parts.map(part => part.mean))
-  total = exact.total()
-  divisions = exact.units.map(units => {
-    units.mul_int(rooms).div_rem_floor(total) else panic("a pool has demand")
+  unit = Unit.fitting(@parts.map(part => part.mean))
+  means = @parts.map(part => unit.count(part.mean))
+  total = decimals.total(means)
+  divisions = means.map(mean => {
+    mean.mul_int(rooms).div_rem_floor(total) else panic("a pool has demand")
   })
 
   var shares = divisions.map(share => Size(share.quotient.to_int() else panic("a share fits")))
@@ -68,38 +72,3 @@ pub fn Pool.share(self, rooms: Size) -> List<Size> {
   for at in order[..rooms - shares.sum()] { shares[at] += 1 }
   shares
 }
-
-// Numbers as they were written, each a whole number of `units` that have `places` decimal places.
-// As floats, 0.1 and 0.3 wouldn't tie for the second of two rooms, and a sum would depend on how it
-// was split.
-data Decimals { units: List<Integer>, places: Size }
-
-fn Decimals.of(numbers: [F64]) -> Decimals {
-  places = decimal_places(numbers)
-  Decimals { units: numbers.map(number => in_units(number, places)), places }
-}
-
-// The most decimal places that any of the numbers was written with.
-pub fn decimal_places(numbers: [F64]) -> Size {
-  max(numbers.map(number => -written(number).1).max() else 0, 0)
-}
-
-pub fn in_units(number: F64, places: Size) -> Integer {
-  (digits, exponent) = written(number)
-  power_of_ten(exponent + places).mul_int(digits)
-}
-
-fn written(number: F64) -> (Int, Int) { number.decimal_digits() else panic("a demand is finite") }
-
-fn Decimals.total(self) -> Integer {
-  var total = Integer.from_int(0)
-  for units in @units { total = total.add(units) }
-  total
-}
-
-fn exact_sum(numbers: [F64]) -> F64 {
-  exact = Decimals.of(numbers)
-  exact.total().divide_to_float(power_of_ten(exact.places)) else panic("the sum is finite")
-}
-
-fn power_of_ten(exponent: Size) -> Integer { Integer.from_int(10).pow(exponent) }

@@ -1,6 +1,7 @@
 // The runs of steps that compete for one stay's rooms, as the solver sees them. It works in floats,
 // so it's shown only a window on them, which can be zoomed in until each slice is plain.
 import big { Integer }
+import ./decimals { quotient }
 import ./demand { Cents }
 import ./runs { Run }
 import ./simplex { Curve, Piece }
@@ -112,20 +113,16 @@ fn Queue.value_at(self, position: F64) -> Cents {
 
 // The rooms that are sold of each run, and their average value, if the sales end at this position.
 pub fn Queue.sales(self, sold: F64) -> List<(F64, F64)> {
-  beyond_origin = sold * in_rooms(Integer.from_int(1), @scale)
+  beyond_origin = sold * quotient(Integer.from_int(1), @scale)
   var sales = List<(F64, F64)>()
   for at, run in @runs {
     before = @ends[at].sub(run.slices)
     reached =
-      in_rooms(@origin.mul(@room).sub(before.mul(@scale)), @room.mul(@scale)) + beyond_origin
+      quotient(@origin.mul(@room).sub(before.mul(@scale)), @room.mul(@scale)) + beyond_origin
     if reached <= 0.0 { break }
 
-    sales.push((min(reached, in_rooms(run.slices, @room)), run.average()))
+    sales.push((min(reached, quotient(run.slices, @room)), run.average()))
   }
 
   sales
-}
-
-fn in_rooms(amount: Integer, room: Integer) -> F64 {
-  amount.divide_to_float(room) else panic("a number of rooms is finite")
 }

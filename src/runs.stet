@@ -5,6 +5,7 @@
 // units. A pool's step then has as many as its own variance.
 import big { Integer }
 import ./crowd { Crowd, Member }
+import ./decimals { quotient }
 import ./demand { Cents, Step, normal_chance }
 
 // This many deviations from the mean, a chance is too near 0 or 1 to move the dearest step's cents.
@@ -83,10 +84,6 @@ fn normal_runs(crowd: Crowd, member: Member, deviation: F64, revenue: Cents) -> 
   is_faint = count > many_steps and rooms < few_rooms
   chances = Chances.normal(mean, deviation)
   runs_of(sure, Doubtful { revenue, slices: member.variance, chances, count, is_faint })
-}
-
-fn quotient(a: Integer, b: Integer) -> F64 {
-  a.divide_to_float(b) else panic("the amount is finite")
 }
 
 fn whole(steps: F64) -> Size { steps.floor().to_int() else panic("a number of steps fits") }
