@@ -1,12 +1,13 @@
-// Three limits of 1, all taken by one guest who pays 90. Another would pay `rival` for the second.
+// Three capacities of 1, all taken by one guest who pays 90. Another would pay `rival` for the
+// second.
 fn shared_prices(rival: F64) -> List<F64> {
   var program = Program.new()
   guest = Entry { index: program.add(Curve.between(0.0, 2.0, 90.0)), value: 1.0 }
   other = Entry { index: program.add(Curve.between(0.0, 2.0, rival)), value: 1.0 }
   users: List<List<Entry>> = [[guest], [guest, other], [guest]]
-  limited = users.map(terms => program.add_sum(terms, Curve.between(-1.0, 1.0)))
+  capped = users.map(terms => program.add_sum(terms, Curve.between(-1.0, 1.0)))
   expect program.maximize(:prices)
-  prices(program, limited).values().map(price => price.round_to(9))
+  prices(program, capped).values().map(price => price.round_to(9))
 }
 
 test "a price is shared as evenly as a rival allows" {
@@ -16,10 +17,10 @@ test "a price is shared as evenly as a rival allows" {
   expect shared_prices(90.0) == [0.0, 90.0, 0.0]
 }
 
-test "a limit that isn't reached has no price" {
+test "a capacity that isn't reached has no price" {
   var program = Program.new()
   guest = Entry { index: program.add(Curve.between(0.0, 2.0, 90.0)), value: 1.0 }
-  limit = program.add_sum([guest], Curve.between(-1.0, 3.0))
+  capacity = program.add_sum([guest], Curve.between(-1.0, 3.0))
   expect program.maximize(:prices)
-  expect prices(program, [limit]).values() == [0.0]
+  expect prices(program, [capacity]).values() == [0.0]
 }

@@ -145,9 +145,9 @@ pub fn Model.price_whole_room_steps(edit self) -> ShadowPrices {
 }
 
 // Prices a solved model whose steps may be far narrower than a sliver. Holding one back could pass
-// over some, so the solution is first magnified until each step beside it is a whole room.
+// over some, so the program is first recast, to make each step beside its solution a whole room.
 pub fn Model.price_narrow_steps(take self) -> ShadowPrices {
-  @program.magnify(1.0)
+  @program.recast_as_changes(1.0)
   for variable in @priced() {
     top = @program.curve(variable).pieces[0].end
     @program.reshape(variable, occupancy_up_to(top - sliver))
@@ -201,8 +201,8 @@ pub fn Model.replace_curve(edit self, stay: Stay, take curve: Curve) {
 pub fn Model.fraction_sold(self, stay: Stay) -> F64 { @program.value(@sales_of(stay)) }
 
 // Zooms in on the solution, and returns the amount that each stay's sales are now measured from.
-pub fn Model.zoom(edit self, factor: F64, far: F64) -> Map<Stay, F64> {
-  origins = @program.zoom(factor, far)
+pub fn Model.zoom(edit self, factor: F64, radius: F64) -> Map<Stay, F64> {
+  origins = @program.zoom(factor, radius)
   Map.of(@sales.keys(), stay => (stay, origins[@sales_of(stay)]))
 }
 

@@ -16,16 +16,16 @@ pub type Queue {
   runs: List<Run> = [],      // The best first.
   ends: List<Integer> = [],  // The slices up to the end of each run.
   room: Integer,             // The slices in one room.
-  limit: Integer,            // The slices that the stay could have, if no other wanted any.
+  most_slices: Integer,      // The slices that the stay could have, if no other wanted any.
 
-  // The solver counts `scale` units to a room, from `origin` units, and sees `far` either way.
+  // The solver counts `scale` units to a room, from `origin` units, and sees `radius` either way.
   scale: Integer = Integer.from_int(1),
   origin: Integer = Integer.from_int(0),
-  far: F64 = F64.infinity(),
+  radius: F64 = F64.infinity(),
 }
 
 pub fn Queue.new(take runs: List<Run>, room: Integer, rooms_for_stay: Size) -> Queue {
-  var queue = Queue { room, limit: room.mul_int(rooms_for_stay) }
+  var queue = Queue { room, most_slices: room.mul_int(rooms_for_stay) }
   queue.line_up(runs)
   queue
 }
@@ -44,11 +44,11 @@ fn rough_value(run: Run) -> Cents { (run.highest + run.lowest) / 2 }
 pub fn Queue.has_slices_under_unit(self) -> Bool { @scale.compare(@room) < 0 }
 
 // Follows the solver's zoom, which has moved its origin by `shift` of the new units.
-pub fn Queue.zoom(edit self, factor: Int, shift: F64, far: F64) {
+pub fn Queue.zoom(edit self, factor: Int, shift: F64, radius: F64) {
   moved = Integer.from_float(shift) else panic("an origin is whole")
   @origin = @origin.mul_int(factor).add(moved)
   @scale = @scale.mul_int(factor)
-  @far = far
+  @radius = radius
 }
 
 // Where this many slices lie, in the solver's units.
@@ -63,7 +63,8 @@ fn Queue.run_at(self, position: F64) -> Size {
 }
 
 pub fn Queue.curve(self) -> Curve {
-  (start, top) = (max(@position(Integer.from_int(0)), -@far), min(@position(@limit), @far))
+  (start, top) =
+    (max(@position(Integer.from_int(0)), -@radius), min(@position(@most_slices), @radius))
   var pieces = List<Piece>()
   for at in @run_at(start + blur)..@runs.size {
     end = min(@position(@ends[at]), top)

@@ -75,24 +75,24 @@ pub fn of_crowd(crowd: Crowd, revenues: [Cents]) -> List<List<Run>> {
 fn normal_runs(crowd: Crowd, member: Member, deviation: F64, revenue: Cents) -> List<Run> {
   (scaled, divisor) = (member.mean.mul(crowd.variance), member.variance.mul(crowd.one))
   whole_steps = (scaled.div_rem_floor(divisor) else panic("a member has a variance")).quotient
-  spread = whole(reach * deviation) + 1
+  spread = floor_steps(reach * deviation) + 1
   beyond = whole_steps.sub_int(spread)
   sure = if beyond.negative { Integer.from_int(0) } else { beyond }
   mean = quotient(scaled.sub(sure.mul(divisor)), divisor)
-  count = whole(mean) + 1 + spread
+  count = floor_steps(mean) + 1 + spread
   rooms = quotient(member.variance.mul_int(count), crowd.variance)
   is_faint = count > many_steps and rooms < few_rooms
   chances = Chances.normal(mean, deviation)
   runs_of(sure, Doubtful { revenue, slices: member.variance, chances, count, is_faint })
 }
 
-fn whole(steps: F64) -> Size { steps.floor().to_int() else panic("a number of steps fits") }
+fn floor_steps(steps: F64) -> Size { steps.floor().to_int() else panic("a number of steps fits") }
 
 // How many requests are sure to come, and the chance of each further one. Each mass is found from
 // the one before, which stays accurate in a crowd of any size.
 fn poisson_chances(mean: F64) -> (Size, Frozen<List<F64>>) {
   spread = reach * mean.sqrt()
-  sure = whole(max(mean - spread, 0.0))
+  sure = floor_steps(max(mean - spread, 0.0))
   var masses = List<F64>(), mass = 1.0, count = F64(sure)
   while count < mean + spread + poisson_tail {
     count += 1.0

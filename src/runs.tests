@@ -25,7 +25,7 @@ fn level_parts(run: Run) -> List<Run> {
 // The value of each step that's worth a cent.
 fn Sample.values(self) -> List<Int> {
   @runs.flat_map(level_parts).filter(run => run.highest > 0).flat_map(run => {
-    List.filled(whole(quotient(run.slices, @crowd.members[0].variance)), Int(run.highest))
+    List.filled(floor_steps(quotient(run.slices, @crowd.members[0].variance)), Int(run.highest))
   })
 }
 

@@ -15,9 +15,12 @@ import ./runs { Run }
 import ./simplex { Curve }
 
 // After a zoom, the last solution is out by less than a unit, so the true one is far from the
-// edges.
+// window's edges.
 const zoom_factor = 1_000_000
-const far = 1e5
+
+// How many units the solver sees on each side of a zoom's origin. It's chosen to suit
+// `zoom_factor`, and needn't agree with `unbounded` in even.stet.
+const window_radius = 1e5
 
 // A revenue that's this far short of half a cent is half a cent, with some rounding error.
 const half_cent_tolerance = 1e-7
@@ -35,9 +38,9 @@ pub fn solve(market: Market, crowds: Map<Size, Crowd>) -> Solution {
   var model = Model.new(market.left, market.type_count, curves)
   solve_and_split(edit model, edit queues)
   while queues.any((_, queue) => queue.has_slices_under_unit()) {
-    for stay, shift in model.zoom(F64(zoom_factor), far) {
+    for stay, shift in model.zoom(F64(zoom_factor), window_radius) {
       edit queue = queues.get(stay) else panic("the model has the queues' stays")
-      queue.zoom(zoom_factor, shift, far)
+      queue.zoom(zoom_factor, shift, window_radius)
       model.replace_curve(stay, queue.curve())
     }
 

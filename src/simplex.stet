@@ -135,33 +135,35 @@ pub fn Program.add_twin(edit self, original: Size, take curve: Curve) -> Size {
 }
 
 // Turns a solved program into one of small changes to its solution. Each variable's value becomes
-// zero, and every corner that it isn't at moves `far` away. The same prices solve both programs.
-pub fn Program.magnify(edit self, far: F64) {
+// zero, and every corner that it isn't at moves `gap` away, however near it was. The same prices
+// solve both programs.
+pub fn Program.recast_as_changes(edit self, gap: F64) {
   for edit variable in @variables {
     value = replace(edit variable.value, 0.0)
-    variable.curve.start = magnified(variable.curve.start - value, far)
-    for edit piece in variable.curve.pieces { piece.end = magnified(piece.end - value, far) }
+    variable.curve.start = zero_or_gap(variable.curve.start - value, gap)
+    for edit piece in variable.curve.pieces { piece.end = zero_or_gap(piece.end - value, gap) }
   }
 }
 
-fn magnified(distance: F64, far: F64) -> F64 {
-  if distance.abs() <= tolerance { 0.0 } else { far.copysign(distance) }
+fn zero_or_gap(distance: F64, gap: F64) -> F64 {
+  if distance.abs() <= tolerance { 0.0 } else { gap.copysign(distance) }
 }
 
-// If a magnified program's solution has moved this variable, lets it go `far` either way at its
-// present gain. That holds its price at that gain from then on.
-pub fn Program.free_if_moved(edit self, number: Size, far: F64) {
+// If a program of changes has moved this variable, lets it go `gap` either way at its present gain.
+// That holds its price at that gain from then on.
+pub fn Program.free_if_moved(edit self, number: Size, gap: F64) {
   edit variable = @variables[number]
   if variable.is_basic and variable.value.abs() > least_move {
-    variable.curve = Curve.between(-far, far, variable.curve.pieces[variable.at].gain)
+    variable.curve = Curve.between(-gap, gap, variable.curve.pieces[variable.at].gain)
     variable.at = 0
   }
 }
 
-// Looks `factor` times closer at a solved program whose entries are whole numbers, and cuts each
-// range off at `far`. Returns each variable's new origin, in the new units. These are whole numbers
-// that fit every row, so the change brings no rounding error to a corner that's whole.
-pub fn Program.zoom(edit self, factor: F64, far: F64) -> List<F64> {
+// Looks `factor` times closer at a solved program whose entries are whole numbers. Distances keep
+// their proportions, but each range is cut off at `radius`. Returns each variable's new origin, in
+// the new units. These are whole numbers that fit every row, so the change brings no rounding error
+// to a corner that's whole.
+pub fn Program.zoom(edit self, factor: F64, radius: F64) -> List<F64> {
   var origins = @variables.map(variable => (variable.value * factor).round())
   for row in @rows {
     origins[row[row.size - 1].index] += row.sum(entry => entry.value * origins[entry.index])
@@ -169,9 +171,9 @@ pub fn Program.zoom(edit self, factor: F64, far: F64) -> List<F64> {
 
   for number, edit variable in @variables {
     origin = origins[number]
-    variable.curve.start = (variable.curve.start * factor - origin).clamp(-far, far)
+    variable.curve.start = (variable.curve.start * factor - origin).clamp(-radius, radius)
     for edit piece in variable.curve.pieces {
-      piece.end = (piece.end * factor - origin).clamp(-far, far)
+      piece.end = (piece.end * factor - origin).clamp(-radius, radius)
     }
   }
 
@@ -315,13 +317,13 @@ fn Program.refresh(edit self, corners: Corners) {
 
   // A row's price may add up a whole year of gains, and lose more than a tie to rounding. So each
   // is found in two parts: a whole number, whose sums are exact, and the little that's left over.
-  whole = @row_prices(List.filled(@rows.size, 0.0)).map(price => price.round())
-  rest = @row_prices(whole)
+  rounded = @row_prices(List.filled(@rows.size, 0.0)).map(price => price.round())
+  rest = @row_prices(rounded)
 
   tie = @tie()
   var values = List.filled(@rows.size, 0.0)
   for number, edit variable in @variables {
-    variable.price = cost_at(whole, @columns[number]) + cost_at(rest, @columns[number])
+    variable.price = cost_at(rounded, @columns[number]) + cost_at(rest, @columns[number])
     if variable.is_basic { continue }
 
     if corners is :best { variable.at = variable.best_corner(tie) }
