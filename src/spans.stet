@@ -257,15 +257,5 @@ proof fn best_is_most(
     every first in range.first..range.last + 1 {
       every last in first..range.last + 1 { total_worth(rows, first, last) <= worth }
     }
-  } by {
-    part_is_worth_no_more(rows, range.first, first, last, range.last)
   }
-}
-
-proof fn part_is_worth_no_more(rows: [Row], start: Int, first: Int, last: Int, end: Int) {
-  require 0 <= start <= first <= last <= end < rows.size
-  claim total_worth(rows, first, last) <= total_worth(rows, start, end)
-
-  prove total_worth(rows, start, first - 1) >= 0
-  prove total_worth(rows, last + 1, end) >= 0
 }
