@@ -12,7 +12,7 @@ All of these are in src/.
 
 1. **From the files to the page.**
    - hotel.stet has what the analyst supplies, and input.stet reads it.
-   - plan.stet makes the plan, and its claims are the hotel's rules. Start here.
+   - plan.stet makes the plan, and its claims are the hotel's rules.
    - inventory.stet counts the rooms that are held, and verdict.stet opens or closes a stay.
    - report.stet lays the plan out, and main.stet is the command.
 2. **From a forecast to steps.**
@@ -54,9 +54,9 @@ All of these are in src/.
 
 ## Where the tests are
 - A module's tests are beside it, in a .tests file of the same name. weighing.tests spans several.
-- main.tests and command/ run the whole command on a simulated machine. main.tests has their helpers.
+- main.tests and command/ run the command on a simulated machine, with the helpers in main.tests.
 - samples.tests has hotels for the tests to use, and a slow search. tableau.tests has a slow solver.
-  They judge the code, so they must never share any with it.
+  They judge the code, so they must never share its logic.
 - The scripts in test/ run the built program on README's examples, and on the largest inputs. Those
   in Python share test/roomnight.py. The script in slow/ is run by hand.
 
